@@ -1,0 +1,32 @@
+test "a description is read as written, and can be written back" {
+  described = parse("\u{feff}# Mine\r\nmul 3 big  # slow\r\n\r\nwidth 2\r\n\tadd  1 small big")
+  timings = [Timing { delay: 3, units: 0b01 }, Timing { delay: 1, units: 0b11 }]
+  expect described.names == ["mul", "add"]
+  expect described.machine == Machine { width: 2, startup: 0, timings }
+  expect described.format() == "width 2\nstartup 0\nmul 3 u0\nadd 1 u0 u1\n"
+  expect parse(described.format()) == described
+}
+
+test "the largest numbers are accepted" {
+  text = "width 8\nstartup 1000000000\nf.div 1000000000 u0 u1 u2 u3 u4 u5 u6 u7\n"
+  expect parse(text).format() == text
+}
+
+fn mistake_in(text: Str) -> (Int?, Problem)? {
+  _ = parse(text) catch mistake { return (mistake.line_number, mistake.problem) }
+  none
+}
+
+test "a mistake is refused, with its line" {
+  expect mistake_in(each("width", "width 0", "width 9", "width 2 3", "width x")) == (1, :bad_width)
+  expect mistake_in(each("startup", "startup -1", "startup 1000000001")) == (1, :bad_startup)
+  expect mistake_in(each("add", "add a", "add 0 a", "add 1000000001 a")) == (1, :bad_delay)
+  expect mistake_in(each("a+b 1 a", "add 1 a, b")) == (1, :bad_name)
+  expect mistake_in(each("width 1\n", "startup 1\n", "add 1 a\n").repeat(2)) == (2, :given_twice)
+  expect mistake_in("\n\nnop 1 a") == (3, :nop_is_built_in)
+  expect mistake_in("add 1 # a") == (1, :no_units)
+  expect mistake_in("add 1 a b a") == (1, :unit_listed_twice)
+  expect mistake_in("add 1 a b c d e f g h\nmul 1 i") == (2, :too_many_units)
+  expect mistake_in(each("", "add 1 a")) == (none, :no_width)
+  expect mistake_in("width 1") == (none, :no_instructions)
+}
