@@ -1,6 +1,4 @@
 // The text in which a friend describes a machine. README.md gives the format.
-must not panic
-
 import ./handbook { Delay, Startup, Width, max_cycles, max_units, max_width }
 import ./machine { Machine, Timing }
 import ./units { UnitSet, has_unit }
@@ -34,6 +32,8 @@ type Draft {
 }
 
 pub fn parse(text: Str) -> Description {
+  claim never panics
+
   var draft = Draft {}
   for index, line in text.trim_prefix("\u{feff}").lines() {
     (content, _) = line.cut('#')

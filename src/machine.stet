@@ -1,4 +1,5 @@
 // The emulator. It keeps time only, since no instruction's timing depends on the values it reads.
+import ./experiments { Stopwatch }
 import ./handbook { Delay, Instruction, Startup, Width, register_count }
 import ./units { UnitSet, just_the_empty_set }
 
@@ -37,4 +38,8 @@ pub fn Machine.run(self, program: [Instruction]) -> Int {
   }
 
   @startup + finished_at
+}
+
+pub Machine is Stopwatch {
+  fn time(self, program: [Instruction]) -> Size { @run(program) }
 }
