@@ -40,3 +40,8 @@ fn repeated(body: [Instruction], rounds: Size) -> List<Instruction> {
 pub fn dependent(opcode: Opcode) -> Instruction {
   :compute(Operation { opcode, target: 0, left: 0, right: 0 })
 }
+
+// It reads a register that nothing writes, so it only ever waits for a unit.
+pub fn independent(opcode: Opcode) -> Instruction {
+  :compute(Operation { opcode, target: 1, left: 2, right: 2 })
+}
