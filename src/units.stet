@@ -36,6 +36,28 @@ pub fn UnitSets.has(self, set: UnitSet) -> Bool { ((@words[set / 64] >> (set % 6
 
 pub fn UnitSets.is_empty(self) -> Bool { self == no_sets }
 
+pub fn UnitSets.count(self) -> Int { @words.sum(word => word.count_ones()) }
+
+pub fn UnitSets.intersection(self, other: UnitSets) -> UnitSets {
+  var words = @words
+  for at in 0..4 { words[at] &= other.words[at] }
+  UnitSets { words }
+}
+
+pub fn UnitSets.difference(self, other: UnitSets) -> UnitSets {
+  var words = @words
+  for at in 0..4 { words[at] &= ~other.words[at] }
+  UnitSets { words }
+}
+
+// Removes and returns the set with the lowest value.
+pub fn UnitSets.pop(edit self) -> UnitSet? {
+  at = try @words.find_where(word => word != 0)
+  bit = @words[at].trailing_zeros()
+  @words[at] &= @words[at] - 1
+  u8(at * 64 + bit)
+}
+
 // Returns every set that is one of these plus one more unit, taken from `choices`.
 pub fn UnitSets.plus_one_of(self, choices: UnitSet) -> UnitSets {
   // Adding unit n to a set that lacks it adds 2^n to its value, which shifts its bit that far.
