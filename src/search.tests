@@ -1,3 +1,5 @@
+import ./samples { every_layout }
+
 fn exactly(count: Int, group: [Opcode]) -> Clue { Clue { group, least: count, most: count } }
 
 test "pairs leave a triangle and a star, and a count of all three chooses" {
@@ -13,25 +15,6 @@ test "pairs leave a triangle and a star, and a count of all three chooses" {
   expect Puzzle(3, clues + [exactly(4, [0, 1, 2])]).layouts(10) == [star]
   expect Puzzle(3, clues + [exactly(5, [0, 1, 2])]).layouts(10) == []
 }
-
-// Every layout of three opcodes, built a unit at a time. A unit runs one of eight sets of opcodes,
-// and taking those in order gives each layout once.
-fn every_layout(sets: [UnitSet; 3], unit: Int, least_kind: Int) -> List<[UnitSet; 3]> {
-  if unit == max_units {
-    return if sets.has(0) { [] } else { [sets] }
-  }
-
-  var all = List<[UnitSet; 3]>()
-  for kind in least_kind..8 {
-    var more = sets
-    for opcode in 0..3 { more[opcode] |= u8(((kind >> opcode) & 1) << unit) }
-    all.append(every_layout(more, unit + 1, kind))
-  }
-
-  all
-}
-
-const layouts_of_three = every_layout([0; 3], 0, 0)
 
 fn fits(sets: [UnitSet], clue: Clue) -> Bool {
   var covered: UnitSet = 0
@@ -51,7 +34,7 @@ test "the search finds what trying every layout does, each once" (
     clues.push(Clue { group: groups[at], least: min(one, other), most: max(one, other) })
   }
 
-  expected = layouts_of_three.filter(sets => clues.all(clue => fits(sets, clue)))
+  expected = every_layout(3).filter(sets => clues.all(clue => fits(sets, clue)))
   found = Puzzle(3, clues).layouts(10_000).map(layout => layout.units)
   expect found.sorted() == expected.map(sets => Layout(sets).units).sorted()
 }

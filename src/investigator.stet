@@ -1,0 +1,65 @@
+// Works out a model of the sealed machine. All that it's told is how many opcodes there are.
+import ./delays { MeasuredDelay, measure_delay }
+import ./experiments { Experiment, Stopwatch, Unexplained, measure }
+import ./handbook { Startup, Width, max_units }
+import ./layout { Layout }
+import ./machine { Machine, Timing }
+import ./search { Clue, Puzzle }
+import ./survey { Finding, Survey, take_survey }
+import ./verdict { Verdict, judge, max_counted }
+
+pub data Model {
+  empty_run: Experiment,
+  delays: List<MeasuredDelay>,  // one for each opcode
+  survey: Survey,
+  verdict: Verdict,
+}
+
+pub fn investigate(opcode_count: Size) -> Model uses Stopwatch {
+  claim if succeeds { result.explains_every_reading() }
+
+  empty_run = measure([], 0)
+  startup = Startup.of(empty_run.cycles) else fail Unexplained {}
+  delays = List.filled_by(opcode_count, opcode => measure_delay(opcode, startup))
+  survey = take_survey(startup, delays.map(measured => measured.delay))
+
+  puzzle = Puzzle(opcode_count, survey.findings.map(finding => clue_from(finding, survey.width)))
+  fitting = puzzle.layouts(max_counted + 1)
+  if fitting.is_empty() { fail Unexplained {} }
+
+  model = Model { empty_run, delays, survey, verdict: judge(fitting) }
+  if not model.explains_every_reading() { fail Unexplained {} }
+  model
+}
+
+fn clue_from(finding: Finding, width: Width) -> Clue {
+  count = finding.unit_count()
+  Clue { group: finding.group, least: count, most: if count == width { max_units } else { count } }
+}
+
+pub fn Model.experiments(self) -> List<Experiment> {
+  var all: List<Experiment> = [@empty_run, @survey.nops]
+  for measured in @delays { all.extend(measured.chains) }
+  for finding in @survey.findings { all.extend(finding.evidence) }
+  all
+}
+
+// A machine for each layout that the verdict shows.
+pub fn Model.replicas(self) -> List<Machine> { @verdict.layouts().map(layout => @replica(layout)) }
+
+fn Model.replica(self, layout: Layout) -> Machine {
+  timings = List.filled_by(@delays.size, opcode => {
+    Timing { delay: @delays[opcode].delay, units: layout.units[opcode] }
+  })
+
+  Machine { width: @survey.width, startup: @empty_run.cycles, timings }
+}
+
+// The search works from counts. This goes back to the cycles that they were read from.
+fn Model.explains_every_reading(self) -> Bool {
+  replicas = @replicas()
+  @experiments().all(experiment => {
+    program = experiment.program()
+    replicas.all(replica => replica.run(program) == experiment.cycles)
+  })
+}

@@ -1,0 +1,86 @@
+import ./samples { every_layout, machine_with, model_of, random_machine }
+import ./units { UnitSet }
+import ./verdict { Doubt }
+
+test "a machine that's wider than its units is worked out completely" (seed: u32) {
+  machine = random_machine(seed, 12)
+  sets = machine.timings.map(timing => if timing.units == 128 { u8(1) } else { timing.units & 127 })
+  expect model_of(machine_with(8, sets)).verdict == :settled(Layout(sets))
+}
+
+test "a width of three can't tell three units from four" {
+  (chained, apart) = (Layout([0b011, 0b110]), Layout([0b0011, 0b1100]))
+  truth = each(chained, apart)
+  expect model_of(machine_with(3, truth.units)).verdict
+    == :in_doubt(Doubt { examples: [chained, apart], count: 2 })
+  expect model_of(machine_with(4, truth.units)).verdict == :settled(truth)
+}
+
+test "a width of one hides the whole layout" {
+  verdict = model_of(machine_with(1, [1, 1, 1])).verdict
+  expect verdict is :in_doubt(Doubt { count: none, .. })
+}
+
+// Whether every group of opcodes has the same number of units in both, up to the width.
+fn look_alike(one: [UnitSet], other: [UnitSet], width: Width) -> Bool {
+  for group in 1..1 << one.size {
+    var in_one: UnitSet = 0, in_other: UnitSet = 0
+    for opcode in 0..one.size {
+      if ((group >> opcode) & 1) == 0 { continue }
+      in_one |= one[opcode]
+      in_other |= other[opcode]
+    }
+
+    if min(in_one.count_ones(), width) != min(in_other.count_ones(), width) { return false }
+  }
+
+  true
+}
+
+fn expect_verdict(verdict: Verdict, fitting: [List<UnitSet>]) {
+  match verdict {
+    :settled(layout) => expect fitting.map(sets => Layout(sets)) == [layout]
+    :in_doubt(Doubt { count: some(count), .. }) => expect count == fitting.size and count >= 2
+    :in_doubt(Doubt { count: none, .. }) => expect fitting.size > 1000
+  }
+}
+
+test "the verdict is what running the experiments on every possible machine gives" {
+  set_time_limit(120s)
+  model = model_of(random_machine(each(0..24), 3))
+  readings = model.experiments().map(experiment => (experiment.program(), experiment.cycles))
+  fitting = every_layout(3).filter(sets => {
+    replica = model.replica(Layout(sets))
+    readings.last_where(((program, cycles)) => replica.run(program) != cycles) is none
+  })
+
+  expect_verdict(model.verdict, fitting)
+}
+
+test "the layouts left in doubt are just those that no mix could tell apart" {
+  set_time_limit(120s)
+  layouts = every_layout(4)
+  for seed in 0..60 {
+    machine = random_machine(seed, 4)
+    truth = machine.timings.map(timing => timing.units)
+    fitting = layouts.filter(sets => look_alike(sets, truth, machine.width))
+    expect_verdict(model_of(machine).verdict, fitting)
+  }
+}
+
+test "no mix could tell a layout that's shown from the true one" (seed: u32) {
+  machine = random_machine(seed, 9)
+  for layout in model_of(machine).verdict.layouts() {
+    expect look_alike(layout.units, machine.timings.map(timing => timing.units), machine.width)
+  }
+}
+
+const rivals = machine_with(4, [1, 1])
+
+test "a reading that no machine could give is never explained away" with Stopwatch = rivals {
+  _ = investigate(2)
+  var readings = Stopwatch.time.calls.filter_map(call => call.result)
+  readings[each(0..readings.size)] += 1
+  for reading in readings { Stopwatch.time.answer_next(reading) }
+  expect investigate(2) fails Unexplained {}
+}
