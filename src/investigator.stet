@@ -5,6 +5,7 @@ import ./handbook { Startup, Width, max_units }
 import ./layout { Layout }
 import ./machine { Machine, Timing }
 import ./search { Clue, Puzzle }
+import ./rivalry { Rivalry, find_rivalries }
 import ./survey { Finding, Survey, take_survey }
 import ./verdict { Verdict, judge, max_counted }
 
@@ -13,6 +14,7 @@ pub data Model {
   delays: List<MeasuredDelay>,  // one for each opcode
   survey: Survey,
   verdict: Verdict,
+  rivalries: List<List<Rivalry>>,  // for each two opcodes
 }
 
 pub fn investigate(opcode_count: Size) -> Model uses Stopwatch {
@@ -27,7 +29,8 @@ pub fn investigate(opcode_count: Size) -> Model uses Stopwatch {
   fitting = puzzle.layouts(max_counted + 1)
   if fitting.is_empty() { fail Unexplained {} }
 
-  model = Model { empty_run, delays, survey, verdict: judge(fitting) }
+  rivalries = find_rivalries(puzzle, fitting[0], survey.width)
+  model = Model { empty_run, delays, survey, verdict: judge(fitting), rivalries }
   if not model.explains_every_reading() { fail Unexplained {} }
   model
 }

@@ -37,11 +37,19 @@ fn look_alike(one: [UnitSet], other: [UnitSet], width: Width) -> Bool {
   true
 }
 
-fn expect_verdict(verdict: Verdict, fitting: [List<UnitSet>]) {
-  match verdict {
+fn expect_conclusions(model: Model, fitting: [List<UnitSet>]) {
+  match model.verdict {
     :settled(layout) => expect fitting.map(sets => Layout(sets)) == [layout]
     :in_doubt(Doubt { count: some(count), .. }) => expect count == fitting.size and count >= 2
     :in_doubt(Doubt { count: none, .. }) => expect fitting.size > 1000
+  }
+
+  for one, row in model.rivalries {
+    for other, rivalry in row {
+      sharing = fitting.count(sets => (sets[one] & sets[other]) != 0)
+      expect (rivalry == :compete) == (sharing == fitting.size)
+      expect (rivalry == :apart) == (sharing == 0)
+    }
   }
 }
 
@@ -54,7 +62,7 @@ test "the verdict is what running the experiments on every possible machine give
     readings.last_where(((program, cycles)) => replica.run(program) != cycles) is none
   })
 
-  expect_verdict(model.verdict, fitting)
+  expect_conclusions(model, fitting)
 }
 
 test "the layouts left in doubt are just those that no mix could tell apart" {
@@ -64,7 +72,7 @@ test "the layouts left in doubt are just those that no mix could tell apart" {
     machine = random_machine(seed, 4)
     truth = machine.timings.map(timing => timing.units)
     fitting = layouts.filter(sets => look_alike(sets, truth, machine.width))
-    expect_verdict(model_of(machine).verdict, fitting)
+    expect_conclusions(model_of(machine), fitting)
   }
 }
 

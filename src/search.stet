@@ -24,6 +24,12 @@ const packed: List<UnitSets> = List.filled_by(256, starts => {
   UnitSets.matching(set => (set & ~(set <<% 1) & ~u8(starts)) == 0)
 })
 
+const one_run: UnitSet = 1
+
+fn split_runs(run_starts: UnitSet, units: UnitSet) -> UnitSet {
+  run_starts | (units ^ (units <<% 1))
+}
+
 // The sets that are left for the clue's last opcode, when its others have these units.
 fn Clue.allowed(self, others: UnitSet) -> UnitSets {
   exceeding[@least - 1][others].difference(exceeding[@most][others])
@@ -53,8 +59,20 @@ fn Puzzle.add(edit self, take clue: Clue) {
 // Returns all the layouts that fit, or `limit` of them if there are more.
 pub fn Puzzle.layouts(self, limit: Int) -> List<Layout> {
   var search = Search(self, limit)
-  search.explore(1)
+  search.explore(one_run)
   search.found
+}
+
+// Whether a layout fits in which these opcodes have these units.
+pub fn Puzzle.allows(self, pinned: [(Opcode, UnitSet)]) -> Bool {
+  var search = Search(self, 1), run_starts = one_run
+  for (opcode, units) in pinned {
+    if not search.options[opcode].has(units) or not search.place(opcode, units) { return false }
+    run_starts = split_runs(run_starts, units)
+  }
+
+  search.explore(run_starts)
+  not search.found.is_empty()
 }
 
 type Search {
@@ -86,7 +104,7 @@ fn Search.explore(edit self, run_starts: UnitSet) {
   var choices = @options[opcode].intersection(packed[run_starts])
   while @found.size < @limit and choices.pop() is some(units) {
     undo_size = @undo.size
-    if @place(opcode, units) { @explore(run_starts | (units ^ (units <<% 1))) }
+    if @place(opcode, units) { @explore(split_runs(run_starts, units)) }
     while @undo.size > undo_size and @undo.pop() is some((other, before)) {
       @options[other] = before
     }
