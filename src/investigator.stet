@@ -25,7 +25,7 @@ pub fn investigate(opcode_count: Size) -> Model uses Stopwatch {
   delays = List.filled_by(opcode_count, opcode => measure_delay(opcode, startup))
   survey = take_survey(startup, delays.map(measured => measured.delay))
 
-  puzzle = Puzzle(opcode_count, survey.findings.map(finding => clue_from(finding, survey.width)))
+  puzzle = Puzzle(opcode_count, survey.findings().map(finding => clue_from(finding, survey.width)))
   fitting = puzzle.layouts(max_counted + 1)
   if fitting.is_empty() { fail Unexplained {} }
 
@@ -43,7 +43,7 @@ fn clue_from(finding: Finding, width: Width) -> Clue {
 pub fn Model.experiments(self) -> List<Experiment> {
   var all: List<Experiment> = [@empty_run, @survey.nops]
   for measured in @delays { all.extend(measured.chains) }
-  for finding in @survey.findings { all.extend(finding.evidence) }
+  for finding in @survey.findings() { all.extend(finding.evidence) }
   all
 }
 

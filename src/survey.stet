@@ -19,8 +19,14 @@ pub data Finding {
 // The units that the group has between them. A count that equals the width means "or more".
 pub fn Finding.unit_count(self) -> Int { @largest_mix.size }
 
-// The findings begin with one for each opcode alone, in order.
-pub data Survey { width: Width, nops: Experiment, findings: List<Finding> }
+pub data Survey {
+  width: Width,
+  nops: Experiment,
+  alone: List<Finding>,     // one for each opcode
+  together: List<Finding>,  // for groups of two or more
+}
+
+pub fn Survey.findings(self) -> List<Finding> { @alone + @together }
 
 type Bench {
   startup: Size,
@@ -46,7 +52,9 @@ pub fn take_survey(startup: Size, delays: [Delay]) -> Survey {
     distinct.push(opcode)
   }
 
-  Survey { width: bench.width, nops, findings: bench.findings.values() }
+  var alone = bench.findings.values()
+  together = alone.split_off(delays.size)
+  Survey { width: bench.width, nops, alone, together }
 }
 
 // Returns how many of a burst's instructions started in each cycle.
@@ -125,7 +133,7 @@ fn Bench.count_with(edit self, group: [Opcode], other: Opcode) -> List<Opcode> {
 
   var largest_mix = copy @finding(group).largest_mix, evidence = List<Experiment>()
   for _ in 0..min(@count([other]), @width - @count(group)) {
-    (experiment, kept_pace) = @time_mix(largest_mix + [other])
+    (experiment, kept_pace) = @time_mix(copy largest_mix + [other])
     evidence.push(experiment)
     if not kept_pace { break }
     largest_mix.push(other)

@@ -11,7 +11,7 @@ fn survey_of(machine: Machine) -> Survey {
 
 fn groups_counted(width: Width, sets: [UnitSet]) -> List<List<Opcode>> {
   timings = sets.map(units => Timing { delay: 1, units })
-  survey_of(Machine { width, startup: 0, timings }).findings.map(finding => finding.group)
+  survey_of(Machine { width, startup: 0, timings }).findings().map(finding => finding.group)
 }
 
 type FewTimings = List<Timing> where it.size <= 8
@@ -23,7 +23,7 @@ test "every count is the true one, up to the width" (
 ) {
   survey = survey_of(Machine { width, startup, timings })
   expect survey.width == width
-  for finding in survey.findings {
+  for finding in survey.findings() {
     var units: UnitSet = 0
     for opcode in finding.group { units |= timings[opcode].units }
     expect finding.unit_count() == min(units.count_ones(), width)
