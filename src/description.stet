@@ -1,7 +1,7 @@
 // The text in which a friend describes a machine. README.md gives the format.
 import ./handbook { Delay, Startup, Width, max_cycles, max_units, max_width }
 import ./machine { Machine, Timing }
-import ./units { UnitSet, has_unit }
+import ./units { UnitSet, has_unit, unit_names }
 
 // `names` has the name of each opcode.
 pub data Description { names: List<Text>, machine: Machine }
@@ -106,12 +106,7 @@ fn is_name(word: Str) -> Bool {
 pub fn Description.format(self) -> Text {
   var text = "width {@machine.width}\nstartup {@machine.startup}\n"
   for opcode, timing in @machine.timings {
-    text.add("{@names[opcode]} {timing.delay}")
-    for unit in 0..max_units {
-      if has_unit(timing.units, unit) { text.add(" u{unit}") }
-    }
-
-    text.add("\n")
+    text.add("{@names[opcode]} {timing.delay} {unit_names(timing.units)}\n")
   }
 
   text
