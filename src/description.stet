@@ -23,6 +23,11 @@ pub table Problem   | message: Text {
   no_instructions   | "there are no instructions"
 }
 
+pub fn Mistake.message(self) -> Text {
+  number = @line_number else return @problem.message
+  "line {number}: {@problem.message}"
+}
+
 // What the lines so far have said.
 type Draft {
   width: Width? = none,
