@@ -1,5 +1,6 @@
 // The second half of the report: the model, its doubts, and how well it predicts.
 import ./evidence { mix_label }
+import ./handbook { max_units }
 import ./investigator { Model }
 import ./page { Row, section }
 import ./predictions { Trial }
@@ -24,7 +25,8 @@ fn inferred_model(model: Model, names: [Text]) -> Text {
   explanation: List<Text> = [
     "Width {model.survey.width}, start-up {model.empty_run.cycles}.",
     match model.verdict {
-      :settled(_) => "SETTLED: only one layout fits all the measurements."
+      :settled(_) =>
+        "SETTLED: only one layout of up to {max_units} units fits all the measurements."
       :in_doubt(doubt) => explain_doubt(doubt)
     },
   ]
@@ -87,9 +89,10 @@ fn predictions(trials: [Trial]) -> Text {
   }
 
   errors = trials.map(trial => trial.error())
+  exact = errors.count(error => error == 0)
   worst = errors.max() else panic("there are no trials")
   explanation: List<Text> = [
-    "{errors.count(error => error == 0)} of {trials.size} fresh random programs were predicted exactly.",
+    "{exact} of {trials.size} fresh random programs were predicted exactly.",
     "The worst error was {worst.with_noun("cycle", "cycles")}. These are the first few.",
   ]
 

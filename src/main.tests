@@ -17,7 +17,7 @@ test "a friend's machine is worked out, and its units' names stay secret" with s
     expect report.contains("1000 of 1000 fresh")
     expect report.contains("""
       Width 4, start-up 0.
-      SETTLED: only one layout fits all the measurements.
+      SETTLED: only one layout of up to 8 units fits all the measurements.
 
               delay  units
         add       1  u0 u1
