@@ -20,3 +20,11 @@
 
 ## Other rules
 - Layouts that differ only in the names or order of their units are one layout.
+- A unit that no instruction can use isn't part of a layout.
+- Two instructions "compete" if any unit can run both, even if each has others to go to.
+- A doubt is a result, so it exits with 0. It counts up to 1,000 layouts and shows up to three, which
+  needn't include the true one. The table of who competes covers all of them, counted or not.
+- Under a doubt, a fresh program is only predicted exactly if every layout shown gets it right.
+- In a description, `width`, `startup` and `nop` can't name an instruction. Names are ASCII letters,
+  digits, `_`, `-` and `.`, and their case matters. Nothing may be given twice.
+- The friend's names for units are never printed, even by `--reveal`, which numbers them.
