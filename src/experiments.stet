@@ -16,23 +16,38 @@ pub type Experiment {
   pub readonly cycles: Size,
 }
 
+// The program is this many copies of the body, and nothing else.
+pub spec fn is_repeated(program: [Instruction], body: [Instruction], rounds: Int) -> Bool {
+  program.size == body.size * rounds
+    and every at, instruction in program { body.size > 0 and instruction == body[at % body.size] }
+}
+
 pub fn measure(body: [Instruction], rounds: Size) -> Experiment {
   claim result.body == body and result.rounds == rounds
   claim Stopwatch.time.calls.size == 1
   claim every Stopwatch.time(program) returned cycles {
-    program.size == body.size * rounds and result.cycles == cycles
+    is_repeated(program, body, rounds) and result.cycles == cycles
   }
 
   Experiment { body: copy body, rounds, cycles: Stopwatch.time(repeated(body, rounds)) }
 }
 
-pub fn Experiment.program(self) -> List<Instruction> { repeated(@body, @rounds) }
+pub fn Experiment.program(self) -> List<Instruction> {
+  claim is_repeated(result, @body, @rounds)
+
+  repeated(@body, @rounds)
+}
 
 fn repeated(body: [Instruction], rounds: Size) -> List<Instruction> {
-  claim result.size == body.size * rounds
+  claim is_repeated(result, body, rounds)
 
   var program = List<Instruction>()
-  for _ in 0..rounds { program.extend(body) }
+  for round in 0..rounds {
+    invariant is_repeated(program, body, round)
+
+    program.extend(body)
+  }
+
   program
 }
 

@@ -22,3 +22,12 @@ pub data Operation { opcode: Opcode, target: Register, left: Register, right: Re
 
 // A nop counts toward the width and lasts one cycle, but needs no unit.
 pub type Instruction = nop | compute(Operation)
+
+// The program has only this opcode, and each instruction reads the result of the one before.
+pub spec fn is_chain(program: [Instruction], opcode: Int) -> Bool {
+  every at, instruction in program {
+    instruction is :compute(link)
+      and link.opcode == opcode
+      and (at == 0 or (program[at - 1] is :compute(before) and link.left == before.target))
+  }
+}

@@ -70,6 +70,8 @@ pub fn UnitSets.pop(edit self) -> UnitSet? {
 
 // Returns every set that is one of these plus one more unit, taken from `choices`.
 pub fn UnitSets.plus_one_of(self, choices: UnitSet) -> UnitSets {
+  claim if self == just_the_empty_set and choices != 0 { not result.is_empty() }
+
   // Adding unit n to a set that lacks it adds 2^n to its value, which shifts its bit that far.
   var words = [u64(0); 4]
   for unit in 0..6 {
