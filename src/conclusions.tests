@@ -37,3 +37,11 @@ test "a doubt shows both layouts, and a miss by either one counts" {
 
     """
 }
+
+test "a miss counts even if its program isn't one of those listed" {
+  var trials = List.filled(1000, Trial { program_size: 20, predicted: [30], measured: 30 })
+  trials[500].measured = 37
+  trials[999].measured = 29
+  report = format_conclusions(model_of(machine_with(2, [1])), trials, ["a"])
+  expect report.contains("998 of 1000 fresh") and report.contains("The worst error was 7 cycles.")
+}

@@ -23,6 +23,23 @@ Options is cli.Cli { file as "FILE" }
 
 // The report is written from the instructions' names and the stopwatch, and never sees the machine.
 fn study(names: [Text], seed: u64) -> Text uses Stopwatch {
+  // The seed would give away an invented machine.
+  claim never uses invent
+
+  // The model is finished before any fresh program is timed, and it's the one that's scored.
+  claim never uses Stopwatch except [investigate, run_trials]
+  claim investigate.calls.size <= 1 and run_trials.calls.size <= 1
+  claim before run_trials(candidates, _) {
+    last investigate returned model and candidates == model.replicas()
+  }
+
+  claim before format_conclusions(shown, scored, _) {
+    last investigate returned model
+      and shown == model
+      and last run_trials returned trials
+      and scored == trials
+  }
+
   model = investigate(names.size) catch _ { panic("the emulator doesn't follow the handbook") }
   trials = run_trials(model.replicas(), seed)
   format_evidence(model, names) + format_conclusions(model, trials, names)

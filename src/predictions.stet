@@ -14,15 +14,33 @@ pub data Trial { program_size: Size, predicted: List<Int>, measured: Size }
 pub fn Trial.error(self) -> Int {
   claim (result == 0) == every cycles in @predicted { cycles == @measured }
   claim every cycles in @predicted { @measured - result <= cycles <= @measured + result }
+  claim @predicted.has(@measured - result) or @predicted.has(@measured + result)
 
   var worst = 0
-  for cycles in @predicted { worst = max(worst, (cycles - @measured).abs()) }
+  for cycles in @predicted {
+    invariant worst == 0 or @predicted.has(@measured - worst) or @predicted.has(@measured + worst)
+
+    worst = max(worst, (cycles - @measured).abs())
+  }
+
   worst
+}
+
+// The trial has the stopwatch's own reading, and each candidate's time for the same program.
+spec fn Trial.records(self, call: CallOf<Stopwatch.time>, candidates: [Machine]) -> Bool {
+  call.result == @measured
+    and @program_size == call.args.program.size
+    and @predicted.size == candidates.size
+    and every at, candidate in candidates { @predicted[at] == candidate.run(call.args.program) }
 }
 
 // The same seed gives the same programs, whatever the candidates predict.
 pub fn run_trials(candidates: [Machine], seed: u64) -> List<Trial> uses Stopwatch {
   require not candidates.is_empty()
+
+  // Each program that's timed makes one trial, so a miss can't be dropped or tried again.
+  claim result.size == 1000 and Stopwatch.time.calls.size == result.size
+  claim every at, call in Stopwatch.time.calls { result[at].records(call, candidates) }
 
   var rng = random.stream(seed, 1)  // Stream 0 invents the machine.
   opcodes = List.filled_by(candidates[0].timings.size, opcode => Opcode(opcode))
