@@ -1,3 +1,5 @@
+import ./invention { invent }
+import ./reference { look_alikes, true_rivalry, unit_kinds }
 import ./samples { every_layout, machine_with, model_of, random_machine }
 import ./units { UnitSet }
 import ./verdict { Doubt }
@@ -73,13 +75,58 @@ test "the layouts left in doubt are just those that no mix could tell apart" {
     truth = machine.timings.map(timing => timing.units)
     fitting = layouts.filter(sets => look_alike(sets, truth, machine.width))
     expect_conclusions(model_of(machine), fitting)
+    expect look_alikes(truth, machine.width, 1001).size == min(fitting.size, 1001)
   }
+}
+
+fn expect_agrees_with_reference(machine: Machine) {
+  model = model_of(machine)
+  truth = machine.timings.map(timing => timing.units)
+  fitting = look_alikes(truth, machine.width, 1001)
+  match model.verdict {
+    :settled(_) => expect fitting.size == 1
+    :in_doubt(Doubt { count: some(count), .. }) => expect count == fitting.size and count >= 2
+    :in_doubt(Doubt { count: none, .. }) => expect fitting.size > 1000
+  }
+
+  shown = model.verdict.layouts().map(layout => layout.units)
+  expect shown.size == min(fitting.size, 3)
+  expect Set.of(shown.map(sets => unit_kinds(sets))).size == shown.size
+  expect shown.all(sets => look_alike(sets, truth, machine.width))
+
+  for one in 0..truth.size {
+    for other in 0..=one {
+      rivalry = true_rivalry(truth, machine.width, one, other)
+      expect model.rivalries[one][other] == rivalry and model.rivalries[other][one] == rivalry
+    }
+  }
+}
+
+test "an invented machine's verdict and table agree with the reference" {
+  expect_agrees_with_reference(invent(u64(each(1..=200))).machine)
+}
+
+test "a described machine's verdict and table agree with the reference" {
+  seed = each(0..120)
+  expect_agrees_with_reference(random_machine(seed, 5 + seed % 6))
 }
 
 test "no mix could tell a layout that's shown from the true one" (seed: u32) {
   machine = random_machine(seed, 9)
   for layout in model_of(machine).verdict.layouts() {
     expect look_alike(layout.units, machine.timings.map(timing => timing.units), machine.width)
+  }
+}
+
+test "nothing that's stated about a large machine is false of it" (seed: u32) {
+  machine = random_machine(seed, 30)
+  truth = machine.timings.map(timing => timing.units)
+  model = model_of(machine)
+  if model.verdict is :settled(layout) { expect unit_kinds(layout.units) == unit_kinds(truth) }
+  for one, row in model.rivalries {
+    for other, rivalry in row {
+      expect rivalry != if (truth[one] & truth[other]) == 0 { :compete } else { :apart }
+    }
   }
 }
 
