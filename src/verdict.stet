@@ -22,7 +22,14 @@ pub fn judge(fitting: [Layout]) -> Verdict {
 
   // A doubt comes with at least two layouts, and all of them fit.
   claim if result is :in_doubt(doubt) {
-    doubt.examples.size >= 2 and every at, example in doubt.examples { example == fitting[at] }
+    doubt.examples.size == min(fitting.size, 3)
+      and doubt.examples.size >= 2
+      and every at, example in doubt.examples { example == fitting[at] }
+  }
+
+  // A doubt has the exact count up to 1,000, and says "more" only if there are.
+  claim if result is :in_doubt(doubt) {
+    if fitting.size <= 1000 { doubt.count == fitting.size } else { doubt.count is none }
   }
 
   if fitting is [only] { return :settled(only) }
