@@ -34,8 +34,14 @@ const lacking: [u64; 6] = [
 ]
 
 pub fn UnitSets.matching(is_wanted: fn(UnitSet) -> Bool) -> UnitSets {
+  claim every set: UnitSet { result.has(set) == is_wanted(set) }
+
   var words = [u64(0); 4]
   for set in 0..256 {
+    invariant every other: UnitSet {
+      UnitSets { words }.has(other) == (other < set and is_wanted(other))
+    }
+
     if is_wanted(u8(set)) { words[set / 64] |= u64(1) << (set % 64) }
   }
 
@@ -44,17 +50,27 @@ pub fn UnitSets.matching(is_wanted: fn(UnitSet) -> Bool) -> UnitSets {
 
 pub fn UnitSets.has(self, set: UnitSet) -> Bool { ((@words[set / 64] >> (set % 64)) & 1) == 1 }
 
-pub fn UnitSets.is_empty(self) -> Bool { self == no_sets }
+pub fn UnitSets.is_empty(self) -> Bool {
+  claim if result {
+    every set: UnitSet { not @has(set) }
+  }
+
+  self == no_sets
+}
 
 pub fn UnitSets.count(self) -> Int { @words.sum(word => word.count_ones()) }
 
 pub fn UnitSets.intersection(self, other: UnitSets) -> UnitSets {
+  claim every set: UnitSet { result.has(set) == (@has(set) and other.has(set)) }
+
   var words = @words
   for at in 0..4 { words[at] &= other.words[at] }
   UnitSets { words }
 }
 
 pub fn UnitSets.difference(self, other: UnitSets) -> UnitSets {
+  claim every set: UnitSet { result.has(set) == (@has(set) and not other.has(set)) }
+
   var words = @words
   for at in 0..4 { words[at] &= ~other.words[at] }
   UnitSets { words }
@@ -62,6 +78,9 @@ pub fn UnitSets.difference(self, other: UnitSets) -> UnitSets {
 
 // Removes and returns the set with the lowest value.
 pub fn UnitSets.pop(edit self) -> UnitSet? {
+  claim if result is some(set) { (old self).has(set) } else { (old self).is_empty() }
+  claim every set: UnitSet { @has(set) == ((old self).has(set) and result != set) }
+
   at = try @words.find_where(word => word != 0)
   bit = @words[at].trailing_zeros()
   @words[at] &= @words[at] - 1
