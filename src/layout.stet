@@ -11,12 +11,16 @@ pub spec fn is_renaming(one: [UnitSet], other: [UnitSet]) -> Bool {
   one.size == other.size and is_permutation(roles(one), roles(other))
 }
 
+pub spec fn is_among(sets: [UnitSet], layouts: [Layout]) -> Bool {
+  any layout in layouts { is_renaming(layout.units, sets) }
+}
+
 // For each unit, which opcodes it can run.
-spec fn roles(sets: [UnitSet]) -> [[Bool]] {
+pub spec fn roles(sets: [UnitSet]) -> [[Bool]] {
   range_list(0, max_units).map(unit => role(sets, unit))
 }
 
-spec fn role(sets: [UnitSet], unit: Int) -> [Bool] {
+pub spec fn role(sets: [UnitSet], unit: Int) -> [Bool] {
   sets.map(set => 0 <= unit < max_units and has_unit(set, unit))
 }
 

@@ -30,7 +30,7 @@ pub fn find_rivalries(puzzle: Puzzle, sample: Layout, width: Width) -> List<List
   }))
 }
 
-data Pair { one: Opcode, other: Opcode, one_count: Int, other_count: Int }
+data Pair { one: Opcode, other: Opcode, one_count: Int, other_count: Int } where one != other
 
 fn Pair.rivalry(self, puzzle: Puzzle, shares_in_sample: Bool) -> Rivalry {
   if shares_in_sample {

@@ -1,28 +1,102 @@
 // Finds the layouts that fit a list of clues, by an exhaustive backtracking search.
+part proofs/search
+
 import ./handbook { Opcode, max_units }
-import ./layout { Layout }
-import ./units { UnitSet, UnitSets }
+import ./layout { Layout, is_among, is_renaming, role, roles }
+import ./units { UnitSet, UnitSets, has_unit }
 
 // These different opcodes have from `least` to `most` units between them.
 pub data Clue { group: List<Opcode>, least: Int, most: Int } where 1 <= least <= most <= max_units
+
+// The units that the group has between them, if each opcode has those in `sets`.
+pub spec fn units_of(sets: [UnitSet], group: [Opcode]) -> UnitSet {
+  opcode = group.last() else return 0
+  units_of(sets, group[..group.size - 1]) | (sets.get(opcode) else 0)
+}
+
+pub spec fn Clue.fits(self, sets: [UnitSet]) -> Bool {
+  @least <= units_of(sets, @group).count_ones() <= @most
+}
 
 pub type Puzzle {
   options: List<UnitSets>,     // for each opcode, the sets that the clues about it alone allow
   clues: List<Clue>,           // those about several opcodes
   clues_of: List<List<Size>>,  // for each opcode, the positions of those that name it
 }
+  // No clue names a unit, so only the size of a set decides whether it's an option.
+  claim every options in @options { goes_by_size(options) }
 
-// `exceeding[n][set]` has the sets that make more than n units together with `set`.
-const exceeding: List<List<UnitSets>> = List.filled_by(max_units + 1, count => {
-  List.filled_by(256, set => UnitSets.matching(other => (other | u8(set)).count_ones() > count))
-})
+spec fn goes_by_size(options: UnitSets) -> Bool {
+  every one: UnitSet {
+    every other: UnitSet {
+      if options.has(one) and other.count_ones() == one.count_ones() { options.has(other) }
+    }
+  }
+}
+
+pub spec fn Puzzle.fits(self, sets: [UnitSet]) -> Bool {
+  is_within(sets, @options) and every clue in @clues { clue.fits(sets) }
+}
+
+spec fn is_within(sets: [UnitSet], options: [UnitSets]) -> Bool {
+  sets.size == options.size and every opcode, set in sets { options[opcode].has(set) }
+}
+
+// The sets fit, and agree with those placed so far.
+spec fn Puzzle.completes(self, placed: [UnitSet], sets: [UnitSet]) -> Bool {
+  @fits(sets)
+    and sets.size == placed.size
+    and every opcode, units in placed { units == 0 or sets[opcode] == units }
+}
+
+// What the search looks up. It's a type so that the prover knows what each entry holds.
+type Tables { exceeding: List<List<UnitSets>>, packed: List<UnitSets> }
+  // `exceeding[n][set]` has the sets that make more than n units together with `set`.
+  claim every count, row in @exceeding {
+    row.size == 256 and every set: UnitSet {
+      every other: UnitSet { row[set].has(other) == ((other | set).count_ones() > count) }
+    }
+  }
+  // `packed[starts]` has the sets that are packed for those runs.
+  claim @packed.size == 256 and every starts: UnitSet {
+    every set: UnitSet { @packed[starts].has(set) == is_packed(set, starts) }
+  }
+
+const tables = Tables()
+
+fn Tables.new() -> Tables {
+  Tables {
+    exceeding: List.filled_by(max_units + 1, count => {
+      List.filled_by(256, set => UnitSets.matching(other => (other | u8(set)).count_ones() > count))
+    }),
+    packed: List.filled_by(256, starts => UnitSets.matching(set => is_packed(set, u8(starts)))),
+  }
+}
+
+fn Tables.sets_exceeding(self, count: Int, set: UnitSet) -> UnitSets {
+  claim every other: UnitSet { result.has(other) == ((other | set).count_ones() > count) }
+
+  @exceeding[count][set]
+}
+
+fn Tables.packed_sets(self, run_starts: UnitSet) -> UnitSets {
+  claim every set: UnitSet { result.has(set) == is_packed(set, run_starts) }
+
+  @packed[run_starts]
+}
 
 // Units that the opcodes placed so far all treat alike are interchangeable. The search keeps them
 // in runs, and lets the next opcode take only the first ones of each run, so it meets every layout
-// exactly once. `packed[starts]` has those sets, for runs that begin at the units in `starts`.
-const packed: List<UnitSets> = List.filled_by(256, starts => {
-  UnitSets.matching(set => (set & ~(set <<% 1) & ~u8(starts)) == 0)
-})
+// exactly once. Such a set is packed, for runs that begin at the units in `run_starts`.
+fn is_packed(set: UnitSet, run_starts: UnitSet) -> Bool { (set & ~(set <<% 1) & ~run_starts) == 0 }
+
+spec fn is_whole_runs(set: UnitSet, run_starts: UnitSet) -> Bool {
+  ((set ^ (set <<% 1)) & ~run_starts) == 0
+}
+
+spec fn are_runs_for(run_starts: UnitSet, placed: [UnitSet]) -> Bool {
+  has_unit(run_starts, 0) and every units in placed { is_whole_runs(units, run_starts) }
+}
 
 const one_run: UnitSet = 1
 
@@ -32,21 +106,42 @@ fn split_runs(run_starts: UnitSet, units: UnitSet) -> UnitSet {
 
 // The sets that are left for the clue's last opcode, when its others have these units.
 fn Clue.allowed(self, others: UnitSet) -> UnitSets {
-  exceeding[@least - 1][others].difference(exceeding[@most][others])
+  claim every set: UnitSet {
+    result.has(set) == (@least <= (set | others).count_ones() <= @most)
+  }
+
+  tables.sets_exceeding(@least - 1, others).difference(tables.sets_exceeding(@most, others))
 }
 
 pub fn Puzzle.new(opcode_count: Size, clues: [Clue]) -> Puzzle {
+  claim every sets: List<UnitSet> {
+    result.fits(sets)
+      == (sets.size == opcode_count and not sets.has(0) and every clue in clues { clue.fits(sets) })
+  }
+
   var puzzle = Puzzle {
     options: List.filled(opcode_count, UnitSets.matching(set => set != 0)),
     clues: [],
     clues_of: List.filled(opcode_count, List<Size>()),
   }
 
-  for clue in clues { puzzle.add(clue) }
+  for at, clue in clues {
+    invariant every sets: List<UnitSet> {
+      puzzle.fits(sets)
+        == (sets.size == opcode_count
+          and not sets.has(0)
+          and every i in 0..at { clues[i].fits(sets) })
+    }
+
+    puzzle.add(clue)
+  }
+
   puzzle
 }
 
 fn Puzzle.add(edit self, take clue: Clue) {
+  claim every sets: List<UnitSet> { @fits(sets) == ((old self).fits(sets) and clue.fits(sets)) }
+
   if clue.group is [opcode] {
     @options[opcode] = @options[opcode].intersection(clue.allowed(0))
     return
@@ -58,6 +153,11 @@ fn Puzzle.add(edit self, take clue: Clue) {
 
 // Returns all the layouts that fit, or `limit` of them if there are more.
 pub fn Puzzle.layouts(self, limit: Int) -> List<Layout> {
+  // Unless it stops at the limit, it misses none.
+  claim result.size >= limit or every sets: List<UnitSet> {
+    if @fits(sets) { is_among(sets, result) }
+  }
+
   var search = Search(self, limit)
   search.explore(one_run)
   search.found
@@ -65,8 +165,24 @@ pub fn Puzzle.layouts(self, limit: Int) -> List<Layout> {
 
 // Whether a layout fits in which these opcodes have these units.
 pub fn Puzzle.allows(self, pinned: [(Opcode, UnitSet)]) -> Bool {
+  proved require every j in 0..pinned.size {
+    every i in 0..j { pinned[i].0 != pinned[j].0 }
+  }
+
+  claim every sets: List<UnitSet> {
+    if @fits(sets) and every (opcode, units) in pinned { sets.get(opcode) == units } { result }
+  }
+
   var search = Search(self, 1), run_starts = one_run
-  for (opcode, units) in pinned {
+  for done, (opcode, units) in pinned {
+    invariant search.puzzle == self and search.limit == 1 and search.placed.size == @options.size
+    invariant search.options.size == @options.size
+    invariant are_runs_for(run_starts, search.placed)
+      and @leaves_open(search.placed, search.options)
+    invariant every at, set in search.placed {
+      set == 0 or any i in 0..done { pinned[i].0 == at and pinned[i].1 == set }
+    }
+
     if not search.options[opcode].has(units) or not search.place(opcode, units) { return false }
     run_starts = split_runs(run_starts, units)
   }
@@ -80,9 +196,26 @@ type Search {
   limit: Int,
   options: List<UnitSets>,
   placed: List<UnitSet>,  // 0 for an opcode that has no units yet
-  weights: List<Int>,     // an opcode's clues, plus the dead ends that it took part in
+  weights: List<Size>,    // an opcode's clues, plus the dead ends that it took part in
   undo: List<(Opcode, UnitSets)> = [],
   found: List<Layout> = [],
+}
+
+// Nothing that could still lead to a layout has been struck from the options.
+spec fn Puzzle.leaves_open(self, placed: [UnitSet], options: [UnitSets]) -> Bool {
+  every sets: List<UnitSet> {
+    if @completes(placed, sets) { is_within(sets, options) }
+  }
+}
+
+// The options as they were when the undo list had this size.
+spec fn rewound(options: [UnitSets], undo: [(Opcode, UnitSets)], size: Int) -> [UnitSets] {
+  decreases undo.size
+
+  if undo.size <= max(size, 0) { return options }
+  (opcode, before) = undo[undo.size - 1]
+  earlier = if opcode < options.size { options.with_item_at(opcode, before) } else { options }
+  rewound(earlier, undo[..undo.size - 1], size)
 }
 
 fn Search.new(puzzle: Puzzle, limit: Int) -> Search {
@@ -91,32 +224,83 @@ fn Search.new(puzzle: Puzzle, limit: Int) -> Search {
     limit,
     options: puzzle.options,
     placed: List.filled(puzzle.options.size, u8(0)),
-    weights: puzzle.clues_of.map(clues => Int(clues.size)),
+    weights: puzzle.clues_of.map(clues => clues.size),
   }
 }
 
 fn Search.explore(edit self, run_starts: UnitSet) {
+  proved require are_runs_for(run_starts, @placed), @puzzle.leaves_open(@placed, @options)
+  claim @puzzle == old @puzzle and @limit == old @limit
+  claim @placed == old @placed and @options == old @options and @undo == old @undo
+  claim (old @found).is_prefix_of(@found)
+  claim @found.size >= @limit or every sets: List<UnitSet> {
+    if @puzzle.completes(@placed, sets) { is_among(sets, @found) }
+  }
+
   opcode = @most_constrained() else {
     @found.push(Layout(@placed))
     return
   }
 
-  var choices = @options[opcode].intersection(packed[run_starts])
+  var choices = @options[opcode].intersection(tables.packed_sets(run_starts))
   while @found.size < @limit and choices.pop() is some(units) {
-    undo_size = @undo.size
-    if @place(opcode, units) { @explore(split_runs(run_starts, units)) }
-    while @undo.size > undo_size and @undo.pop() is some((other, before)) {
-      @options[other] = before
+    invariant @puzzle == old @puzzle and @limit == old @limit
+    invariant @placed.size == old @placed.size and @placed.with_item_at(opcode, 0) == old @placed
+    invariant @options == old @options and @undo == old @undo
+    invariant (old @found).is_prefix_of(@found)
+    invariant @found.size >= @limit or every sets: List<UnitSet> {
+      if @puzzle.completes(old @placed, sets) and is_packed(sets[opcode], run_starts) {
+        choices.has(sets[opcode]) or is_among(sets, @found)
+      }
     }
+
+    undo_size = @undo.size
+    spec found_before = @found
+    if @place(opcode, units) { @explore(split_runs(run_starts, units)) }
+    prove every sets: List<UnitSet> {
+      if is_among(sets, found_before) { is_among(sets, @found) }
+    }
+
+    prove every sets: List<UnitSet> {
+      if @puzzle.completes(old @placed, sets) and sets[opcode] == units {
+        @puzzle.completes(@placed, sets)
+      }
+    }
+
+    @rewind(undo_size)
   }
 
   @placed[opcode] = 0
+  proof if @found.size < @limit {
+    packed_is_enough(@puzzle, @found, old @placed, opcode, run_starts)
+  }
+}
+
+fn Search.rewind(edit self, undo_size: Size) {
+  proved require undo_size <= @undo.size
+  claim @options == rewound(old @options, old @undo, undo_size)
+  claim @undo == (old @undo)[..undo_size]
+
+  while @undo.size > undo_size and @undo.pop() is some((opcode, before)) {
+    invariant rewound(@options, @undo, undo_size) == rewound(old @options, old @undo, undo_size)
+    invariant undo_size <= @undo.size and @undo.is_prefix_of(old @undo)
+
+    @options[opcode] = before
+  }
 }
 
 // Returns the unplaced opcode with the fewest options for its weight.
 fn Search.most_constrained(self) -> Opcode? {
+  claim if result is some(opcode) { @placed.get(opcode) == 0 } else { not @placed.has(0) }
+
   var best: Opcode? = none, best_count = 1, best_weight = -1
   for opcode, units in @placed {
+    invariant if best is some(at) {
+      @placed.get(at) == 0
+    } else {
+      best_count == 1 and best_weight == -1 and not @placed[..opcode].has(0)
+    }
+
     if units != 0 { continue }
     count = @options[opcode].count()
     if count <= 1 { return opcode }
@@ -131,17 +315,40 @@ fn Search.most_constrained(self) -> Opcode? {
 // Narrows the options of each opcode that is now the last unplaced one in a clue. Returns false if
 // that leaves one with none.
 fn Search.place(edit self, opcode: Opcode, units: UnitSet) -> Bool {
+  proved require opcode < @placed.size,
+    @puzzle.leaves_open(@placed.with_item_at(opcode, units), @options)
+  claim @placed == (old @placed).with_item_at(opcode, units)
+  claim (old @undo).is_prefix_of(@undo) and rewound(@options, @undo, old @undo.size) == old @options
+  claim @puzzle.leaves_open(@placed, @options)
+  claim result or every sets: List<UnitSet> { not @puzzle.completes(@placed, sets) }
+
   @placed[opcode] = units
   for position in @puzzle.clues_of[opcode] {
+    invariant (old @undo).is_prefix_of(@undo)
+      and rewound(@options, @undo, old @undo.size) == old @options
+    invariant @puzzle.leaves_open(@placed, @options)
+
     clue = @puzzle.clues[position]
     var covered: UnitSet = 0, unplaced_count = 0, last = opcode
-    for member in clue.group {
+    for at, member in clue.group {
+      invariant unplaced_count >= 0 and last < @placed.size
+      invariant every sets: List<UnitSet> {
+        if @puzzle.completes(@placed, sets) and unplaced_count <= 1 {
+          units_of(sets, clue.group[..at])
+            == if unplaced_count == 0 { covered } else { sets[last] | covered }
+        }
+      }
+
       covered |= @placed[member]
       if @placed[member] == 0 { (unplaced_count, last) = (unplaced_count + 1, member) }
     }
 
     if unplaced_count != 1 { continue }
     narrowed = @options[last].intersection(clue.allowed(covered))
+    prove every sets: List<UnitSet> {
+      if @puzzle.completes(@placed, sets) { narrowed.has(sets[last]) }
+    }
+
     if narrowed.is_empty() {
       for member in clue.group { @weights[member] += 1 }
       return false

@@ -1,0 +1,125 @@
+// Why the search loses nothing by taking only the first units of each run. Swapping two neighbors
+// within a run changes no count and no placed opcode, and such swaps can pack any set.
+part of search
+
+// The set, once `unit` and the one below it have traded names.
+spec fn traded(set: UnitSet, unit: Int) -> UnitSet {
+  require 1 <= unit < max_units
+
+  if has_unit(set, unit) == has_unit(set, unit - 1) { set } else { set ^ (u8(3) <<% (unit - 1)) }
+}
+
+spec fn all_traded(sets: [UnitSet], unit: Int) -> [UnitSet] {
+  require 1 <= unit < max_units
+
+  sets.map(set => traded(set, unit))
+}
+
+proof fn trade_keeps_count(set: UnitSet, unit: Int) {
+  require 1 <= unit < max_units
+  claim traded(set, unit).count_ones() == set.count_ones()
+}
+
+proof fn trade_keeps_union(one: UnitSet, other: UnitSet, unit: Int) {
+  require 1 <= unit < max_units
+  claim traded(one | other, unit) == (traded(one, unit) | traded(other, unit))
+}
+
+proof fn trade_keeps_groups(sets: [UnitSet], group: [Opcode], unit: Int) {
+  require 1 <= unit < max_units
+  claim units_of(all_traded(sets, unit), group) == traded(units_of(sets, group), unit)
+
+  if group.size > 0 {
+    trade_keeps_groups(sets, group[..group.size - 1], unit)
+    trade_keeps_union(
+      units_of(sets, group[..group.size - 1]),
+      sets.get(group[group.size - 1]) else 0,
+      unit,
+    )
+  }
+}
+
+proof fn trade_is_renaming(sets: [UnitSet], unit: Int) {
+  require 1 <= unit < max_units
+  claim is_renaming(all_traded(sets, unit), sets)
+
+  after = all_traded(sets, unit)
+  prove role(after, unit) == role(sets, unit - 1)
+  prove role(after, unit - 1) == role(sets, unit)
+  prove every other in 0..max_units {
+    other == unit or other == unit - 1 or role(after, other) == role(sets, other)
+  }
+
+  prove roles(after) == roles(sets).swapped(unit - 1, unit)
+  permutation_swapped(roles(sets), unit - 1, unit)
+}
+
+proof fn trade_still_fits(puzzle: Puzzle, sets: [UnitSet], unit: Int) {
+  require 1 <= unit < max_units, puzzle.fits(sets)
+  claim puzzle.fits(all_traded(sets, unit))
+
+  after = all_traded(sets, unit)
+  prove every opcode, set in sets { puzzle.options[opcode].has(after[opcode]) } by {
+    trade_keeps_count(set, unit)
+  }
+
+  prove every clue in puzzle.clues { clue.fits(after) } by {
+    trade_keeps_groups(sets, clue.group, unit)
+    trade_keeps_count(units_of(sets, clue.group), unit)
+  }
+}
+
+// The renaming of `sets` that the search meets when it places this opcode next.
+spec fn repacked(puzzle: Puzzle, sets: [UnitSet], opcode: Int, run_starts: UnitSet) -> [UnitSet] {
+  opaque
+
+  require 0 <= opcode < sets.size, has_unit(run_starts, 0), puzzle.fits(sets)
+  decreases Int(sets[opcode])
+  claim is_renaming(result, sets) and puzzle.fits(result)
+  claim is_packed(result[opcode], run_starts)
+  claim every at, set in sets {
+    if is_whole_runs(set, run_starts) { result[at] == set }
+  }
+
+  chosen = sets[opcode]
+  if is_packed(chosen, run_starts) { return sets }
+  unit = (chosen & ~(chosen <<% 1) & ~run_starts).trailing_zeros()
+  prove 1 <= unit < max_units and traded(chosen, unit) < chosen
+  prove every set: UnitSet {
+    if is_whole_runs(set, run_starts) { traded(set, unit) == set }
+  }
+
+  trade_is_renaming(sets, unit)
+  trade_still_fits(puzzle, sets, unit)
+  final = repacked(puzzle, all_traded(sets, unit), opcode, run_starts)
+  permutation_transitive(roles(final), roles(all_traded(sets, unit)), roles(sets))
+  final
+}
+
+proof fn packed_is_enough(
+  puzzle: Puzzle,
+  found: [Layout],
+  placed: [UnitSet],
+  opcode: Int,
+  run_starts: UnitSet,
+) {
+  require 0 <= opcode < placed.size, are_runs_for(run_starts, placed)
+  require every sets: List<UnitSet> {
+    if puzzle.completes(placed, sets) and is_packed(sets[opcode], run_starts) {
+      is_among(sets, found)
+    }
+  }
+
+  claim every sets: List<UnitSet> {
+    if puzzle.completes(placed, sets) { is_among(sets, found) }
+  } by {
+    met = repacked(puzzle, sets, opcode, run_starts)
+    prove puzzle.completes(placed, met)
+    prove is_among(met, found)
+    prove every layout in found {
+      if is_renaming(layout.units, met) { is_renaming(layout.units, sets) }
+    } by {
+      permutation_transitive(roles(layout.units), roles(met), roles(sets))
+    }
+  }
+}
