@@ -2,11 +2,12 @@
 import ./delays { MeasuredDelay, measure_delay }
 import ./experiments { Experiment, Stopwatch, Unexplained, measure }
 import ./handbook { Startup, Width, max_units }
-import ./layout { Layout }
+import ./layout { Layout, is_among, is_renaming }
 import ./machine { Machine, Timing }
 import ./search { Clue, Puzzle }
 import ./rivalry { Rivalry, find_rivalries }
 import ./survey { Finding, Survey, take_survey }
+import ./units { UnitSet }
 import ./verdict { Verdict, judge, max_counted }
 
 pub data Model {
@@ -20,12 +21,36 @@ pub data Model {
 pub fn investigate(opcode_count: Size) -> Model uses Stopwatch {
   claim if succeeds { result.explains_every_reading() }
 
+  // A layout is only settled if no other agrees with the counts.
+  claim if succeeds and result.verdict is :settled(chosen) {
+    every sets: List<UnitSet> {
+      if is_layout(sets, opcode_count) and result.survey.agrees_with(sets) {
+        is_renaming(chosen.units, sets)
+      }
+    }
+  }
+
+  // A doubt's count leaves none of them out.
+  claim if succeeds and result.verdict is :in_doubt(doubt) and doubt.count is some(count) {
+    any Puzzle.layouts(_, _) returned counted {
+      counted.size == count and every sets: List<UnitSet> {
+        if is_layout(sets, opcode_count) and result.survey.agrees_with(sets) {
+          is_among(sets, counted)
+        }
+      }
+    }
+  }
+
   empty_run = measure([], 0)
   startup = Startup.of(empty_run.cycles) else fail Unexplained {}
   delays = List.filled_by(opcode_count, opcode => measure_delay(opcode, startup))
   survey = take_survey(startup, delays.map(measured => measured.delay))
 
   puzzle = Puzzle(opcode_count, survey.findings().map(finding => clue_from(finding, survey.width)))
+  prove every sets: List<UnitSet> {
+    if is_layout(sets, opcode_count) and survey.agrees_with(sets) { puzzle.fits(sets) }
+  }
+
   fitting = puzzle.layouts(max_counted + 1)
   if fitting.is_empty() { fail Unexplained {} }
 
@@ -33,6 +58,10 @@ pub fn investigate(opcode_count: Size) -> Model uses Stopwatch {
   model = Model { empty_run, delays, survey, verdict: judge(fitting), rivalries }
   if not model.explains_every_reading() { fail Unexplained {} }
   model
+}
+
+spec fn is_layout(sets: [UnitSet], opcode_count: Int) -> Bool {
+  sets.size == opcode_count and not sets.has(0)
 }
 
 fn clue_from(finding: Finding, width: Width) -> Clue {

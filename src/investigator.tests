@@ -118,6 +118,12 @@ test "no mix could tell a layout that's shown from the true one" (seed: u32) {
   }
 }
 
+test "a machine with 1,001 layouts has too many to count" {
+  truth = [u8(54), 75, 32, 3, 197, 30]
+  expect look_alikes(truth, 5, 2000).size == 1001
+  expect model_of(machine_with(5, truth)).verdict is :in_doubt(Doubt { count: none, .. })
+}
+
 test "nothing that's stated about a large machine is false of it" (seed: u32) {
   machine = random_machine(seed, 30)
   truth = machine.timings.map(timing => timing.units)

@@ -6,6 +6,8 @@
 // Any doubt that they leave can't be settled by another experiment.
 import ./experiments { Experiment, Unexplained, independent, measure }
 import ./handbook { Delay, Instruction, Opcode, Width }
+import ./search { units_of }
+import ./units { UnitSet }
 
 const burst_rounds = 840  // Every rate from 1 to 8 divides it.
 pub const mix_rounds = 100
@@ -27,6 +29,13 @@ pub data Survey {
 }
 
 pub fn Survey.findings(self) -> List<Finding> { @alone + @together }
+
+// If each opcode had these units, every group would have the count that was measured.
+pub spec fn Survey.agrees_with(self, sets: [UnitSet]) -> Bool {
+  every finding in @alone + @together {
+    min(units_of(sets, finding.group).count_ones(), @width) == finding.unit_count()
+  }
+}
 
 type Bench {
   startup: Size,
