@@ -1,7 +1,7 @@
 // Says which instructions compete for a unit. Much of that is certain even if the layout isn't.
 import ./handbook { Opcode, Width, max_units }
 import ./layout { Layout }
-import ./search { Puzzle }
+import ./search { Puzzle, lined_up, out_of_line, overlap }
 import ./units { UnitSet }
 
 // Two instructions have a unit in common in all the layouts that fit, in none, or in some.
@@ -32,12 +32,32 @@ pub fn find_rivalries(puzzle: Puzzle, sample: Layout, width: Width) -> List<List
 
 data Pair { one: Opcode, other: Opcode, one_count: Int, other_count: Int } where one != other
 
+// The sets fit, and give the two their counts.
+spec fn Pair.is_in(self, puzzle: Puzzle, sets: [UnitSet]) -> Bool {
+  puzzle.fits(sets)
+    and @one < sets.size
+    and sets[@one].count_ones() == @one_count
+    and @other < sets.size
+    and sets[@other].count_ones() == @other_count
+}
+
 fn Pair.rivalry(self, puzzle: Puzzle, shares_in_sample: Bool) -> Rivalry {
+  // No such layout contradicts what's stated.
+  claim every sets: List<UnitSet> {
+    if @is_in(puzzle, sets) {
+      if (sets[@one] & sets[@other]) == 0 { result != :compete } else { result != :apart }
+    }
+  }
+
   if shares_in_sample {
     return if @can_share(puzzle, 0) { :in_doubt } else { :compete }
   }
 
   for common in 1..=min(@one_count, @other_count) {
+    invariant every sets: List<UnitSet> {
+      if @is_in(puzzle, sets) { not (1 <= (sets[@one] & sets[@other]).count_ones() < common) }
+    }
+
     if @can_share(puzzle, common) { return :in_doubt }
   }
 
@@ -47,9 +67,25 @@ fn Pair.rivalry(self, puzzle: Puzzle, shares_in_sample: Bool) -> Rivalry {
 // Whether the two can have exactly this many units in common. Units can be renumbered, so it's
 // enough to try one way of overlapping them.
 fn Pair.can_share(self, puzzle: Puzzle, common: Int) -> Bool {
+  claim every sets: List<UnitSet> {
+    if @is_in(puzzle, sets) and (sets[@one] & sets[@other]).count_ones() == common { result }
+  } by {
+    tried = lined_up(puzzle, sets, @one, @other)
+    lined_up_are_spans(tried[@one], tried[@other])
+  }
+
   other_from = @one_count - common
   other_from + @other_count <= max_units
     and puzzle.allows([(@one, span(0, @one_count)), (@other, span(other_from, @other_count))])
 }
 
 fn span(first: Int, count: Int) -> UnitSet { u8(((1 << count) - 1) << first) }
+
+proof fn lined_up_are_spans(one: UnitSet, other: UnitSet) {
+  spec other_from = one.count_ones() - (one & other).count_ones()
+
+  require out_of_line(one, other) == 0
+
+  claim 0 <= other_from and other_from + other.count_ones() <= max_units
+  claim one == span(0, one.count_ones()) and other == span(other_from, other.count_ones())
+}

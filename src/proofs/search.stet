@@ -69,6 +69,9 @@ proof fn trade_still_fits(puzzle: Puzzle, sets: [UnitSet], unit: Int) {
   }
 }
 
+// The set's units that follow a gap in their run.
+spec fn unpacked(set: UnitSet, run_starts: UnitSet) -> UnitSet { set & ~(set <<% 1) & ~run_starts }
+
 // The renaming of `sets` that the search meets when it places this opcode next.
 spec fn repacked(puzzle: Puzzle, sets: [UnitSet], opcode: Int, run_starts: UnitSet) -> [UnitSet] {
   opaque
@@ -83,7 +86,7 @@ spec fn repacked(puzzle: Puzzle, sets: [UnitSet], opcode: Int, run_starts: UnitS
 
   chosen = sets[opcode]
   if is_packed(chosen, run_starts) { return sets }
-  unit = (chosen & ~(chosen <<% 1) & ~run_starts).trailing_zeros()
+  unit = unpacked(chosen, run_starts).trailing_zeros()
   prove 1 <= unit < max_units and traded(chosen, unit) < chosen
   prove every set: UnitSet {
     if is_whole_runs(set, run_starts) { traded(set, unit) == set }
@@ -122,4 +125,41 @@ proof fn packed_is_enough(
       permutation_transitive(roles(layout.units), roles(met), roles(sets))
     }
   }
+}
+
+// A renaming of `sets` in which the units of just `one` come first, then those that the two share,
+// and then those of just `other`.
+pub spec fn lined_up(puzzle: Puzzle, sets: [UnitSet], one: Opcode, other: Opcode) -> [UnitSet] {
+  opaque
+
+  require one < sets.size, other < sets.size, puzzle.fits(sets)
+  decreases (Int(sets[one]), Int(sets[one] ^ sets[other]))
+  claim result.size == sets.size and puzzle.fits(result)
+  claim overlap(result[one], result[other]) == overlap(sets[one], sets[other])
+  claim out_of_line(result[one], result[other]) == 0
+
+  misplaced = out_of_line(sets[one], sets[other])
+  if misplaced == 0 { return sets }
+  unit = misplaced.trailing_zeros()
+  trade_lines_up(sets[one], sets[other], unit)
+  trade_still_fits(puzzle, sets, unit)
+  lined_up(puzzle, all_traded(sets, unit), one, other)
+}
+
+// How many units each has, and how many they share.
+pub spec fn overlap(one: UnitSet, other: UnitSet) -> (Int, Int, Int) {
+  (one.count_ones(), other.count_ones(), (one & other).count_ones())
+}
+
+// The units that belong before the one below them.
+pub spec fn out_of_line(one: UnitSet, other: UnitSet) -> UnitSet {
+  unpacked(one, one_run) | unpacked(one ^ other, split_runs(one_run, one))
+}
+
+proof fn trade_lines_up(one: UnitSet, other: UnitSet, unit: Int) {
+  require out_of_line(one, other) != 0, unit == out_of_line(one, other).trailing_zeros()
+  claim 1 <= unit < max_units
+  claim overlap(traded(one, unit), traded(other, unit)) == overlap(one, other)
+  claim traded(one, unit) < one
+    or (traded(one, unit) == one and (one ^ traded(other, unit)) < (one ^ other))
 }
