@@ -13,12 +13,16 @@ pub type MeasuredDelay {
   claim @chains.any(chain => chain.rounds > 0)
   claim every chain in @chains { chain.cycles == @startup + chain.rounds * @delay }
 
+pub spec fn MeasuredDelay.is_for(self, opcode: Opcode, startup: Size) -> Bool {
+  @startup == startup and every chain in @chains { chain.body == [dependent(opcode)] }
+}
+
 pub fn measure_delay(opcode: Opcode, startup: Size) -> MeasuredDelay {
   claim before Stopwatch.time(program) { is_chain(program, opcode) }
 
   // The chains that it keeps are those that it timed, at the lengths that the report gives.
   claim if succeeds {
-    result.startup == startup
+    result.is_for(opcode, startup)
       and result.chains.map(chain => chain.rounds) == chain_lengths
       and Stopwatch.time.calls.size == result.chains.size
       and every at, call in Stopwatch.time.calls {

@@ -21,6 +21,13 @@ pub data Model {
 pub fn investigate(opcode_count: Size) -> Model uses Stopwatch {
   claim if succeeds { result.explains_every_reading() }
 
+  // Each opcode's delay comes from its own chains.
+  claim if succeeds {
+    result.delays.size == opcode_count and every opcode, measured in result.delays {
+      measured.is_for(opcode, result.empty_run.cycles)
+    }
+  }
+
   // A layout is only settled if no other agrees with the counts.
   claim if succeeds and result.verdict is :settled(chosen) {
     every sets: List<UnitSet> {
@@ -70,6 +77,11 @@ fn clue_from(finding: Finding, width: Width) -> Clue {
 }
 
 pub fn Model.experiments(self) -> List<Experiment> {
+  claim result
+    == [@empty_run, @survey.nops]
+      + @delays.flat_map(measured => measured.chains)
+      + (@survey.alone + @survey.together).flat_map(finding => finding.evidence)
+
   var all: List<Experiment> = [@empty_run, @survey.nops]
   for measured in @delays { all.extend(measured.chains) }
   for finding in @survey.findings() { all.extend(finding.evidence) }
@@ -77,7 +89,22 @@ pub fn Model.experiments(self) -> List<Experiment> {
 }
 
 // A machine for each layout that the verdict shows.
-pub fn Model.replicas(self) -> List<Machine> { @verdict.layouts().map(layout => @replica(layout)) }
+pub fn Model.replicas(self) -> List<Machine> {
+  claim result.size == @verdict.layouts().size
+  claim every at, layout in @verdict.layouts() { @describes(result[at], layout) }
+
+  @verdict.layouts().map(layout => @replica(layout))
+}
+
+// The machine has this layout, and the width, start-up and delays that the model states.
+spec fn Model.describes(self, machine: Machine, layout: Layout) -> Bool {
+  machine.width == @survey.width
+    and machine.startup == @empty_run.cycles
+    and machine.timings.size == @delays.size
+    and every opcode, timing in machine.timings {
+      timing.delay == @delays[opcode].delay and layout.units.get(opcode) == timing.units
+    }
+}
 
 fn Model.replica(self, layout: Layout) -> Machine {
   timings = List.filled_by(@delays.size, opcode => {
@@ -89,6 +116,10 @@ fn Model.replica(self, layout: Layout) -> Machine {
 
 // The search works from counts. This goes back to the cycles that they were read from.
 fn Model.explains_every_reading(self) -> Bool {
+  claim result == every experiment in @experiments() {
+    every replica in @replicas() { replica.run(experiment.program()) == experiment.cycles }
+  }
+
   replicas = @replicas()
   @experiments().all(experiment => {
     program = experiment.program()

@@ -136,6 +136,13 @@ test "nothing that's stated about a large machine is false of it" (seed: u32) {
   }
 }
 
+test "the model keeps every reading that was taken"
+    with Stopwatch = random_machine(each(0..20), 8) {
+  kept = investigate(8).experiments().map(one => (one.program(), some(one.cycles)))
+  taken = Stopwatch.time.calls.map(call => (call.args.program, call.result))
+  expect kept.size == taken.size and Set.of(kept) == Set.of(taken)
+}
+
 const rivals = machine_with(4, [1, 1])
 
 test "a reading that no machine could give is never explained away" with Stopwatch = rivals {

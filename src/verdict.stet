@@ -39,6 +39,9 @@ pub fn judge(fitting: [Layout]) -> Verdict {
 
 // The layouts that the user is shown.
 pub fn Verdict.layouts(self) -> List<Layout> {
+  claim if self is :settled(layout) { result == [layout] }
+  claim if self is :in_doubt(doubt) { result == doubt.examples }
+
   match self {
     :settled(layout) => [layout]
     :in_doubt(doubt) => doubt.examples
