@@ -1,3 +1,7 @@
+import random
+import ./reference { unit_kinds }
+import ./samples { random_machine }
+
 test "a description is read as written, and can be written back" {
   described = parse("\u{feff}# Mine\r\nmul 3 big  # slow\r\n\r\nwidth 2\r\n\tadd  1 small big")
   timings = [Timing { delay: 3, units: 0b01 }, Timing { delay: 1, units: 0b11 }]
@@ -5,6 +9,36 @@ test "a description is read as written, and can be written back" {
   expect described.machine == Machine { width: 2, startup: 0, timings }
   expect described.format() == "width 2\nstartup 0\nmul 3 u0\nadd 1 u0 u1\n"
   expect parse(described.format()) == described
+}
+
+test "any machine is read as written, however its lines are laid out" (seed: u32) {
+  machine = random_machine(seed, 10)
+  names: List<Text> = ["add", "Add", "Width", "NOP", "7", "f.div", "-", "ld_8", "u0", "startups"]
+  units: List<Text> = ["u1", "u0", "U0", "u", "3", "add", "width", "nop"]
+
+  var rng = random.new(seed), lines = List<List<Text>>()
+  for opcode, timing in machine.timings {
+    var listed =
+      List.filled_by(max_units, unit => unit).filter(unit => has_unit(timing.units, unit))
+    rng.shuffle(edit listed)
+    lines.push([names[opcode], "{timing.delay}"] + listed.map(unit => units[unit]))
+  }
+
+  lines.insert(rng.between(0, lines.size), ["width", "{machine.width}"])
+  lines.insert(rng.between(0, lines.size), ["startup", "{machine.startup}"])
+  (gaps, endings) = ([" ", "\t", "   "], ["\n", "\r\n", "#x 1 u\n", " \n\n# width 9\n  "])
+  var text = ""
+  for words in lines {
+    text.add(words.join(gaps[rng.below(3)]) + endings[rng.below(4)])
+  }
+
+  described = parse(text)
+  found = described.machine
+  expect described.names == names
+  expect found.width == machine.width and found.startup == machine.startup
+  expect found.timings.map(timing => timing.delay) == machine.timings.map(timing => timing.delay)
+  expect unit_kinds(found.timings.map(timing => timing.units))
+    == unit_kinds(machine.timings.map(timing => timing.units))
 }
 
 test "the largest numbers are accepted" {
