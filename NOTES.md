@@ -27,4 +27,5 @@
 - Under a doubt, a fresh program is only predicted exactly if every layout shown gets it right.
 - In a description, `width`, `startup` and `nop` can't name an instruction. Names are ASCII letters,
   digits, `_`, `-` and `.`, and their case matters. Nothing may be given twice.
+- A description is refused if a line has a CR between two pieces of text, even in a comment.
 - The friend's names for units are never printed, even by `--reveal`, which numbers them.

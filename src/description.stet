@@ -14,6 +14,7 @@ pub table Problem   | message: Text {
   bad_startup       | "expected `startup N`, with N from 0 to {max_cycles}"
   bad_delay         | "expected `NAME DELAY UNIT...`, with a delay from 1 to {max_cycles}"
   bad_name          | "a name may only have ASCII letters, digits, `_`, `-` and `.`"
+  bad_line_ending   | "a line must end with LF or CR LF, and not with CR alone"
   given_twice       | "an earlier line already gave this"
   nop_is_built_in   | "nop is built in, and can't be described"
   no_units          | "an instruction needs at least one unit"
@@ -41,6 +42,11 @@ pub fn parse(text: Str) -> Description {
 
   var draft = Draft {}
   for index, line in text.trim_prefix("\u{feff}").lines() {
+    // Many editors show a CR as a line break, so what follows it may be meant as another line.
+    if line.trim().has('\r') {
+      fail Mistake { line_number: index + 1, problem: :bad_line_ending }
+    }
+
     (content, _) = line.cut('#')
     draft.add_line(content.words().list()) catch problem {
       fail Mistake { line_number: index + 1, problem }

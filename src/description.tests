@@ -64,3 +64,9 @@ test "a mistake is refused, with its line" {
   expect mistake_in(each("", "add 1 a")) == (none, :no_width)
   expect mistake_in("width 1") == (none, :no_instructions)
 }
+
+test "an instruction after a lone CR isn't taken for units, or for a comment" {
+  expect mistake_in("width 2\nadd 1 a\rmul 2 b\n") == (2, :bad_line_ending)
+  expect mistake_in("width 2\nadd 1 a # fast\rmul 2 b\n") == (2, :bad_line_ending)
+  expect mistake_in("width 2\r\r\nadd 1 a\r") is none
+}
