@@ -1,5 +1,7 @@
 // These tests run the real main on a simulated computer.
 import server/scenarios { CommandResult, run_command, write_file }
+import ./machine { Machine }
+import ./reference { look_alikes, true_rivalry }
 
 fn with_tool(scene: fn()) { scenarios.run(main, autostart: false, scene) }
 
@@ -39,6 +41,63 @@ test "a doubt among very many layouts says so" with scenarios {
   with_tool(() => {
     report = report_on("width 1\na 1 u\nb 1 u\nc 1 u")
     expect report.contains("more than 1000 layouts") and report.contains("Here are 3 of them.")
+  })
+}
+
+// The rows of the table under this heading, without the row that names its columns.
+fn table_in(report: Str, heading: Str) -> List<List<Text>> {
+  (_, some(section)) = report.cut_text("\n{heading}\n") else panic("the heading is missing")
+  rows = section.split_text("\n\n").list()[1].lines()
+  rows[1..].map(row => {
+    row.split_text("  ").filter(cell => not cell.is_blank()).map(cell => "{cell.trim()}")
+  })
+}
+
+fn true_verdict(layout_count: Int) -> Text {
+  if layout_count == 1 { return "SETTLED" }
+  if layout_count > 1000 { return "IN DOUBT: more than 1000 layouts" }
+  "IN DOUBT: {layout_count} layouts"
+}
+
+fn expect_true_rivalries(report: Str, machine: Machine) {
+  truth = machine.timings.map(timing => timing.units)
+  rows = table_in(report, "Who competes")
+  expect rows.size == truth.size
+  for one, row in rows {
+    others = List.filled_by(truth.size, other => other).filter(other => other != one)
+    symbols = others.map(other => match true_rivalry(truth, machine.width, one, other) {
+      :compete => "X"
+      :apart => "."
+      :in_doubt => "?"
+    })
+
+    expect row[1..truth.size].join(" ") == symbols.join(" ")
+  }
+}
+
+test "what's printed is true of the machine that was sealed" with scenarios {
+  with_tool(() => {
+    seed = each(1, 2, 33, 7, 8, 46)  // These leave 1, 1, 2, 63, 810 and over 1,000 layouts.
+    Description { names, machine } = invent(u64(seed))
+    report = run_command("--seed {seed}").stdout
+    count = look_alikes(machine.timings.map(timing => timing.units), machine.width, 1001).size
+    expect report.contains(true_verdict(count)) and report.contains("SETTLED") == (count == 1)
+    expect_true_rivalries(report, machine)
+
+    rows = table_in(report, "Inferred model")
+    expect rows.map(row => row[0]) == names
+    expect rows.map(row => row[1]) == machine.timings.map(timing => "{timing.delay}")
+
+    // Each layout that's printed, if it's typed back in, gives all the same readings.
+    var shown = Set<Text>()
+    for column in 2..rows[0].size {
+      lines = rows.map(row => "{row[0]} {row[1]} {row[column]}").join("\n")
+      again = report_on("width {machine.width}\nstartup {machine.startup}\n{lines}", seed)
+      expect again == report.replace("an invented", "a described")
+      shown.add(lines)
+    }
+
+    expect shown.size == min(count, 3)
   })
 }
 
