@@ -33,7 +33,6 @@ pub fn Layout.new(sets: [UnitSet]) -> Layout {
     .sorted_by(unit => sets.map(set => not has_unit(set, unit)))
 
   units = sets.map(set => renumbered(set, order))
-  prove is_permutation(order, range_list(0, max_units))
   prove every position, unit in order { role(units, position) == role(sets, unit) }
   prove roles(units) == order.map(unit => role(sets, unit))
   proof permutation_map(order, range_list(0, max_units), unit => role(sets, unit))

@@ -42,13 +42,6 @@ spec fn is_within(sets: [UnitSet], options: [UnitSets]) -> Bool {
   sets.size == options.size and every opcode, set in sets { options[opcode].has(set) }
 }
 
-// The sets fit, and agree with those placed so far.
-spec fn Puzzle.completes(self, placed: [UnitSet], sets: [UnitSet]) -> Bool {
-  @fits(sets)
-    and sets.size == placed.size
-    and every opcode, units in placed { units == 0 or sets[opcode] == units }
-}
-
 // What the search looks up. It's a type so that the prover knows what each entry holds.
 type Tables { exceeding: List<List<UnitSets>>, packed: List<UnitSets> }
   // `exceeding[n][set]` has the sets that make more than n units together with `set`.
@@ -90,14 +83,6 @@ fn Tables.packed_sets(self, run_starts: UnitSet) -> UnitSets {
 // exactly once. Such a set is packed, for runs that begin at the units in `run_starts`.
 fn is_packed(set: UnitSet, run_starts: UnitSet) -> Bool { (set & ~(set <<% 1) & ~run_starts) == 0 }
 
-spec fn is_whole_runs(set: UnitSet, run_starts: UnitSet) -> Bool {
-  ((set ^ (set <<% 1)) & ~run_starts) == 0
-}
-
-spec fn are_runs_for(run_starts: UnitSet, placed: [UnitSet]) -> Bool {
-  has_unit(run_starts, 0) and every units in placed { is_whole_runs(units, run_starts) }
-}
-
 const one_run: UnitSet = 1
 
 fn split_runs(run_starts: UnitSet, units: UnitSet) -> UnitSet {
@@ -125,17 +110,7 @@ pub fn Puzzle.new(opcode_count: Size, clues: [Clue]) -> Puzzle {
     clues_of: List.filled(opcode_count, List<Size>()),
   }
 
-  for at, clue in clues {
-    invariant every sets: List<UnitSet> {
-      puzzle.fits(sets)
-        == (sets.size == opcode_count
-          and not sets.has(0)
-          and every i in 0..at { clues[i].fits(sets) })
-    }
-
-    puzzle.add(clue)
-  }
-
+  for clue in clues { puzzle.add(clue) }
   puzzle
 }
 
@@ -175,10 +150,6 @@ pub fn Puzzle.allows(self, pinned: [(Opcode, UnitSet)]) -> Bool {
 
   var search = Search(self, 1), run_starts = one_run
   for done, (opcode, units) in pinned {
-    invariant search.puzzle == self and search.limit == 1 and search.placed.size == @options.size
-    invariant search.options.size == @options.size
-    invariant are_runs_for(run_starts, search.placed)
-      and @leaves_open(search.placed, search.options)
     invariant every at, set in search.placed {
       set == 0 or any i in 0..done { pinned[i].0 == at and pinned[i].1 == set }
     }
@@ -201,23 +172,6 @@ type Search {
   found: List<Layout> = [],
 }
 
-// Nothing that could still lead to a layout has been struck from the options.
-spec fn Puzzle.leaves_open(self, placed: [UnitSet], options: [UnitSets]) -> Bool {
-  every sets: List<UnitSet> {
-    if @completes(placed, sets) { is_within(sets, options) }
-  }
-}
-
-// The options as they were when the undo list had this size.
-spec fn rewound(options: [UnitSets], undo: [(Opcode, UnitSets)], size: Int) -> [UnitSets] {
-  decreases undo.size
-
-  if undo.size <= max(size, 0) { return options }
-  (opcode, before) = undo[undo.size - 1]
-  earlier = if opcode < options.size { options.with_item_at(opcode, before) } else { options }
-  rewound(earlier, undo[..undo.size - 1], size)
-}
-
 fn Search.new(puzzle: Puzzle, limit: Int) -> Search {
   Search {
     puzzle,
@@ -233,6 +187,8 @@ fn Search.explore(edit self, run_starts: UnitSet) {
   claim @puzzle == old @puzzle and @limit == old @limit
   claim @placed == old @placed and @options == old @options and @undo == old @undo
   claim (old @found).is_prefix_of(@found)
+
+  // Unless it reaches the limit, it finds every layout that the placed opcodes can lead to.
   claim @found.size >= @limit or every sets: List<UnitSet> {
     if @puzzle.completes(@placed, sets) { is_among(sets, @found) }
   }
@@ -244,10 +200,7 @@ fn Search.explore(edit self, run_starts: UnitSet) {
 
   var choices = @options[opcode].intersection(tables.packed_sets(run_starts))
   while @found.size < @limit and choices.pop() is some(units) {
-    invariant @puzzle == old @puzzle and @limit == old @limit
     invariant @placed.size == old @placed.size and @placed.with_item_at(opcode, 0) == old @placed
-    invariant @options == old @options and @undo == old @undo
-    invariant (old @found).is_prefix_of(@found)
     invariant @found.size >= @limit or every sets: List<UnitSet> {
       if @puzzle.completes(old @placed, sets) and is_packed(sets[opcode], run_starts) {
         choices.has(sets[opcode]) or is_among(sets, @found)
@@ -255,18 +208,7 @@ fn Search.explore(edit self, run_starts: UnitSet) {
     }
 
     undo_size = @undo.size
-    spec found_before = @found
     if @place(opcode, units) { @explore(split_runs(run_starts, units)) }
-    prove every sets: List<UnitSet> {
-      if is_among(sets, found_before) { is_among(sets, @found) }
-    }
-
-    prove every sets: List<UnitSet> {
-      if @puzzle.completes(old @placed, sets) and sets[opcode] == units {
-        @puzzle.completes(@placed, sets)
-      }
-    }
-
     @rewind(undo_size)
   }
 
@@ -282,9 +224,6 @@ fn Search.rewind(edit self, undo_size: Size) {
   claim @undo == (old @undo)[..undo_size]
 
   while @undo.size > undo_size and @undo.pop() is some((opcode, before)) {
-    invariant rewound(@options, @undo, undo_size) == rewound(old @options, old @undo, undo_size)
-    invariant undo_size <= @undo.size and @undo.is_prefix_of(old @undo)
-
     @options[opcode] = before
   }
 }
@@ -324,10 +263,6 @@ fn Search.place(edit self, opcode: Opcode, units: UnitSet) -> Bool {
 
   @placed[opcode] = units
   for position in @puzzle.clues_of[opcode] {
-    invariant (old @undo).is_prefix_of(@undo)
-      and rewound(@options, @undo, old @undo.size) == old @options
-    invariant @puzzle.leaves_open(@placed, @options)
-
     clue = @puzzle.clues[position]
     var covered: UnitSet = 0, unplaced_count = 0, last = opcode
     for at, member in clue.group {
@@ -345,6 +280,8 @@ fn Search.place(edit self, opcode: Opcode, units: UnitSet) -> Bool {
 
     if unplaced_count != 1 { continue }
     narrowed = @options[last].intersection(clue.allowed(covered))
+
+    // Every layout meets this clue, so none is lost by narrowing to what it allows.
     prove every sets: List<UnitSet> {
       if @puzzle.completes(@placed, sets) { narrowed.has(sets[last]) }
     }

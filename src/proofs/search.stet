@@ -1,6 +1,41 @@
-// Why the search loses nothing by taking only the first units of each run. Swapping two neighbors
-// within a run changes no count and no placed opcode, and such swaps can pack any set.
+// The terms and lemmas behind the claim that the search misses no layout.
+//
+// It loses nothing by taking only the first units of each run. Trading the names of two neighbors
+// within a run changes no count and no placed opcode, and such trades can pack any set.
 part of search
+
+// The sets fit, and agree with those placed so far.
+spec fn Puzzle.completes(self, placed: [UnitSet], sets: [UnitSet]) -> Bool {
+  @fits(sets)
+    and sets.size == placed.size
+    and every opcode, units in placed { units == 0 or sets[opcode] == units }
+}
+
+// Nothing that could still lead to a layout has been struck from the options.
+spec fn Puzzle.leaves_open(self, placed: [UnitSet], options: [UnitSets]) -> Bool {
+  every sets: List<UnitSet> {
+    if @completes(placed, sets) { is_within(sets, options) }
+  }
+}
+
+// The options as they were when the undo list had this size.
+spec fn rewound(options: [UnitSets], undo: [(Opcode, UnitSets)], size: Int) -> [UnitSets] {
+  decreases undo.size
+
+  if undo.size <= max(size, 0) { return options }
+  (opcode, before) = undo[undo.size - 1]
+  earlier = if opcode < options.size { options.with_item_at(opcode, before) } else { options }
+  rewound(earlier, undo[..undo.size - 1], size)
+}
+
+// The set has all of each run, or none of it.
+spec fn is_whole_runs(set: UnitSet, run_starts: UnitSet) -> Bool {
+  ((set ^ (set <<% 1)) & ~run_starts) == 0
+}
+
+spec fn are_runs_for(run_starts: UnitSet, placed: [UnitSet]) -> Bool {
+  has_unit(run_starts, 0) and every units in placed { is_whole_runs(units, run_starts) }
+}
 
 // The set, once `unit` and the one below it have traded names.
 spec fn traded(set: UnitSet, unit: Int) -> UnitSet {
@@ -51,7 +86,6 @@ proof fn trade_is_renaming(sets: [UnitSet], unit: Int) {
   }
 
   prove roles(after) == roles(sets).swapped(unit - 1, unit)
-  permutation_swapped(roles(sets), unit - 1, unit)
 }
 
 proof fn trade_still_fits(puzzle: Puzzle, sets: [UnitSet], unit: Int) {
@@ -65,7 +99,6 @@ proof fn trade_still_fits(puzzle: Puzzle, sets: [UnitSet], unit: Int) {
 
   prove every clue in puzzle.clues { clue.fits(after) } by {
     trade_keeps_groups(sets, clue.group, unit)
-    trade_keeps_count(units_of(sets, clue.group), unit)
   }
 }
 
@@ -118,12 +151,6 @@ proof fn packed_is_enough(
   } by {
     met = repacked(puzzle, sets, opcode, run_starts)
     prove puzzle.completes(placed, met)
-    prove is_among(met, found)
-    prove every layout in found {
-      if is_renaming(layout.units, met) { is_renaming(layout.units, sets) }
-    } by {
-      permutation_transitive(roles(layout.units), roles(met), roles(sets))
-    }
   }
 }
 
