@@ -48,23 +48,44 @@ sets of units takes about 8 seconds and 300 MB.
 
 ## What's proved, and what's tested
 **Enforced by the compiler:** the investigator is given one number, the count of instructions, and
-can reach nothing but a stopwatch that returns total cycles.
+can reach nothing but a stopwatch that returns total cycles. Neither it nor the scoring can call the
+code that invents a machine from the seed.
 
-**Proved:**
-- An experiment records just the cycles that the stopwatch returned.
-- The verdict is "settled" exactly when the search returned one layout. Otherwise it's a doubt that
-  holds at least two of those returned. That the search misses none is only tested.
-- A fresh program's error is 0 exactly when every prediction made for it equals the measured time.
-- No text can crash the parser of descriptions.
+**Proved,** for runs that finish:
+- *Experiments.* Each one times just its recorded body, repeated, and keeps the cycles that the
+  stopwatch returned.
+- *Delays.* An instruction's chains hold only that instruction, each copy reading the result of the
+  one before. The emulator takes one delay for each copy, plus the start-up. If a delay explains all
+  the chains, that delay is found.
+- *Settled.* A layout is settled only if every layout that agrees with the unit counts is that one,
+  with its units renamed. This holds for any number of instructions. The proof starts from the
+  counts: reading those off the cycles is only tested.
+- *Doubts.* A doubt gives the number of layouts that the search found, up to 1,000, and none that
+  agrees with the counts is left out of it. It says "more than 1000" only if it found more. That
+  those found all fit, and are all different, is only tested.
+- *Who competes.* When a pair is searched and found to compete, or not to, no layout disagrees that
+  fits the counts and gives the two the numbers of units that were tried. The table's shortcuts are
+  only tested: it takes those numbers from one layout, tries "3 or more" units as just 3, and reuses
+  an answer for instructions that are alike.
+- *The score.* The model is finished before the 1,000 programs are timed, and every layout in its
+  verdict is scored, with the delays that it states. Each trial has the stopwatch's own reading and
+  each layout's time for that same program, and none is dropped. Its error is that of its worst
+  prediction. Adding up the score is only tested.
+- *Descriptions.* No text can crash the parser.
 
 **Checked on every run,** with a proof that the check isn't skipped:
 - Each delay agrees exactly with every chain that was timed for it.
 - Each layout in the verdict reproduces the cycles of every experiment in the model.
 
-**Only tested:**
+**Only tested,** besides what's named above:
+- A run finishes, and those two checks pass.
 - The emulator agrees with a plain one that goes a cycle at a time.
-- The true delays, width and unit counts are found on generated machines.
-- The verdict, the number of layouts and the table of who competes agree with trying every possible
-  layout, for three and four instructions. For more, the layouts shown are compared with the true one.
-- Fresh programs expose a slightly wrong model.
+- The true start-up, width and unit counts are found, and the model keeps every reading.
+- The verdict, the number of layouts and the table of who competes are right, and no further mix
+  could settle a doubt. For three and four instructions, they're compared with trying every layout.
+  For 200 invented machines, and 120 others of five to ten instructions, they're compared with a
+  second search (src/reference.tests). For 30, the test is only that a settled layout and the table
+  are true of the real machine.
+- The fresh programs differ from each other and from the experiments, don't depend on the model, and
+  expose a slightly wrong one.
 - A description is read as written, and the report prints the model faithfully.
