@@ -66,7 +66,7 @@ code that invents a machine from the seed.
 - *Who competes.* When a pair is searched and found to compete, or not to, no layout disagrees that
   fits the counts and gives the two the numbers of units that were tried. The table's shortcuts are
   only tested: it takes those numbers from one layout, tries "3 or more" units as just 3, and reuses
-  an answer for instructions that are alike.
+  an answer for instructions that are alike. That each `?` is a real doubt is only tested too.
 - *The score.* The model is finished before the 1,000 programs are timed, and every layout in its
   verdict is scored, with the delays that it states. Each trial has the stopwatch's own reading and
   each layout's time for that same program, and none is dropped. Its error is that of its worst

@@ -48,6 +48,11 @@ pub fn investigate(opcode_count: Size) -> Model uses Stopwatch {
     }
   }
 
+  // It only gives up counting when it has found more than 1,000.
+  claim if succeeds and result.verdict is :in_doubt(doubt) and doubt.count is none {
+    any Puzzle.layouts(_, _) returned counted { counted.size > 1000 }
+  }
+
   empty_run = measure([], 0)
   startup = Startup.of(empty_run.cycles) else fail Unexplained {}
   delays = List.filled_by(opcode_count, opcode => measure_delay(opcode, startup))
