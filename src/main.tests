@@ -109,6 +109,16 @@ test "a revealed machine gives the same report when it's described" with scenari
   })
 }
 
+test "a friend's machine is revealed with the unit numbers that the model uses" with scenarios {
+  with_tool(() => {
+    write_file("machine", "width 4\nadd 1 a b\nmul 4 b c\ndiv 20 a")
+    report = run_command("machine --reveal").stdout
+    expect report.contains("SETTLED")
+    expect table_in(report, "Inferred model").map(row => row[2]) == ["u0 u1", "u0 u2", "u1"]
+    expect report.lines().last_items(3) == ["add 1 u0 u1", "mul 4 u0 u2", "div 20 u1"]
+  })
+}
+
 test "a run with no seed prints one that repeats it" with scenarios {
   with_tool(() => {
     first = run_command("")
