@@ -1,7 +1,8 @@
 // These tests run the real main on a simulated computer.
 import server/scenarios { CommandResult, run_command, write_file }
 import ./machine { Machine }
-import ./reference { look_alikes, true_rivalry }
+import ./reference { look_alikes, true_rivalry, unit_kinds }
+import ./samples { random_machine }
 
 fn with_tool(scene: fn()) { scenarios.run(main, autostart: false, scene) }
 
@@ -116,6 +117,32 @@ test "a friend's machine is revealed with the unit numbers that the model uses" 
     expect report.contains("SETTLED")
     expect table_in(report, "Inferred model").map(row => row[2]) == ["u0 u1", "u0 u2", "u1"]
     expect report.lines().last_items(3) == ["add 1 u0 u1", "mul 4 u0 u2", "div 20 u1"]
+  })
+}
+
+fn layout_in(described: Str) -> List<Int> {
+  unit_kinds(description.parse(described).machine.timings.map(timing => timing.units))
+}
+
+test "a layout that's shown reads the same as the revealed one just if it's true" with scenarios {
+  with_tool(() => {
+    machine = random_machine(each(0..30), 5)
+    var described = "width {machine.width}\n"
+    for opcode, timing in machine.timings {
+      ports = List.filled_by(8, unit => unit).filter(unit => ((timing.units >> unit) & 1) == 1)
+      described.add("op{opcode} {timing.delay} {ports.map(unit => "p{unit}").join(" ")}\n")
+    }
+
+    write_file("machine", described)
+    report = run_command("machine --seed 1 --reveal").stdout
+    revealed = report.lines().last_items(machine.timings.size).join("\n")
+    expect layout_in("width 1\n{revealed}") == layout_in(described)
+
+    rows = table_in(report, "Inferred model")
+    for column in 2..rows[0].size {
+      shown = rows.map(row => "{row[0]} {row[1]} {row[column]}").join("\n")
+      expect (shown == revealed) == (layout_in("width 1\n{shown}") == layout_in(described))
+    }
   })
 }
 
