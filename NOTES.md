@@ -28,4 +28,5 @@
 - In a description, `width`, `startup` and `nop` can't name an instruction. Names are ASCII letters,
   digits, `_`, `-` and `.`, and their case matters. Nothing may be given twice.
 - A description is refused if a line has a CR between two pieces of text, even in a comment.
-- The friend's names for units are never printed, even by `--reveal`, which numbers them.
+- The friend's names for units are never printed, even by `--reveal`. It numbers them as the model
+  does, so a layout that's shown reads the same as the revealed one just if it's the true one.

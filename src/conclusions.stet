@@ -5,7 +5,6 @@ import ./investigator { Model }
 import ./page { Row, section }
 import ./predictions { Trial }
 import ./rivalry { Rivalry }
-import ./units { unit_names }
 import ./verdict { Doubt, max_counted }
 
 const trials_shown = 5
@@ -18,7 +17,7 @@ fn inferred_model(model: Model, names: [Text]) -> Text {
   layouts = model.verdict.layouts()
   var rows: List<Row> = [["", "delay"] + layout_headings(layouts.size, "units")]
   for opcode, measured in model.delays {
-    choices = layouts.map(layout => unit_names(layout.units[opcode]))
+    choices = layouts.map(layout => layout.unit_names(opcode))
     rows.push([names[opcode], "{measured.delay}"] + choices)
   }
 

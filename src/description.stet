@@ -1,7 +1,8 @@
 // The text in which a friend describes a machine. README.md gives the format.
 import ./handbook { Delay, Startup, Width, max_cycles, max_units, max_width }
+import ./layout { Layout }
 import ./machine { Machine, Timing }
-import ./units { UnitSet, has_unit, unit_names }
+import ./units { UnitSet, has_unit }
 
 // `names` has the name of each opcode.
 pub data Description { names: List<Text>, machine: Machine }
@@ -113,11 +114,12 @@ fn is_name(word: Str) -> Bool {
   word.bytes.all(byte => byte.is_letter() or byte.is_digit() or byte is '_' | '-' | '.')
 }
 
-// Returns text that `parse` reads as the same machine.
+// Returns text that `parse` reads as the same machine, with its units in the standard order.
 pub fn Description.format(self) -> Text {
+  layout = Layout(@machine.timings.map(timing => timing.units))
   var text = "width {@machine.width}\nstartup {@machine.startup}\n"
   for opcode, timing in @machine.timings {
-    text.add("{@names[opcode]} {timing.delay} {unit_names(timing.units)}\n")
+    text.add("{@names[opcode]} {timing.delay} {layout.unit_names(opcode)}\n")
   }
 
   text

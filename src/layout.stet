@@ -1,5 +1,5 @@
 // Which units can run which instructions.
-import ./handbook { max_units }
+import ./handbook { Opcode, max_units }
 import ./units { UnitSet, has_unit }
 
 // The units of each opcode. They're numbered in a standard order, so two layouts are equal if they
@@ -53,4 +53,14 @@ fn renumbered(set: UnitSet, order: [Int]) -> UnitSet {
   }
 
   moved
+}
+
+// As in "u0 u2". Only a Layout names units, so the same layout always reads the same.
+pub fn Layout.unit_names(self, opcode: Opcode) -> Text {
+  var names = List<Text>()
+  for unit in 0..max_units {
+    if has_unit(@units[opcode], unit) { names.push("u{unit}") }
+  }
+
+  names.join(" ")
 }

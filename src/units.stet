@@ -11,16 +11,6 @@ pub fn has_unit(units: UnitSet, unit: Int) -> Bool {
   ((units >> unit) & 1) == 1
 }
 
-// As in "u0 u2".
-pub fn unit_names(units: UnitSet) -> Text {
-  var names = List<Text>()
-  for unit in 0..max_units {
-    if has_unit(units, unit) { names.push("u{unit}") }
-  }
-
-  names.join(" ")
-}
-
 // Bit n stands for the UnitSet whose value is n.
 pub type UnitSets { words: [u64; 4] }
 
