@@ -1,4 +1,5 @@
 import random
+import extra/ucd/breaks
 import ./reference { unit_kinds }
 import ./samples { random_machine }
 
@@ -74,4 +75,25 @@ test "an instruction after a lone CR isn't taken for units, or for a comment" {
 test "nor is an instruction after another kind of line break" {
   expect mistake_in("width 2\nadd 1 a\u{c}mul 2 b\n") == (2, :bad_line_ending)
   expect mistake_in("width 2\nadd 1 a # fast\u{2028}mul 2 b\n") == (2, :bad_line_ending)
+}
+
+// Unicode's own rules say whether an editor has to start a new line after the character.
+fn starts_new_line(char: Char) -> Bool {
+  segments = breaks.line_segments("a{char}b").list()
+  segments.size > 1 and segments[0].break_kind == :mandatory
+}
+
+test "a description is read as an editor shows it, or else refused" {
+  (first, second) = (each("add 1 a", "add 1 a # fast", "# mine"), each("mul 2 b", "startup 5"))
+  for code in 0..=0x3000 {  // Unicode has no spaces or control characters above this.
+    char = Char.of(u32(code)) else panic("the surrogates come later")
+    if starts_new_line(char) {
+      text = "width 2\nxor 1 a\n{first}{char}{second}"
+      expect mistake_in(text) == (3, :bad_line_ending)
+        or parse(text) == parse(text.replace("{char}", "\n"))
+      expect mistake_in("width 2\nxor 1 a # last{char}") is none
+    } else {
+      expect parse("width 2\nxor 1 a # {first}{char}{second}") == parse("width 2\nxor 1 a")
+    }
+  }
 }
