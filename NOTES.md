@@ -27,6 +27,7 @@
 - Under a doubt, a fresh program is only predicted exactly if every layout shown gets it right.
 - In a description, `width`, `startup` and `nop` can't name an instruction. Names are ASCII letters,
   digits, `_`, `-` and `.`, and their case matters. Nothing may be given twice.
-- A description is refused if a line has a CR between two pieces of text, even in a comment.
+- A description's lines end with LF or CR LF. It's refused if any other line break, such as a lone
+  CR, a form feed or U+2028, comes between two pieces of text, even in a comment.
 - The friend's names for units are never printed, even by `--reveal`. It numbers them as the model
   does, so a layout that's shown reads the same as the revealed one just if it's the true one.

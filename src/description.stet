@@ -1,4 +1,5 @@
 // The text in which a friend describes a machine. README.md gives the format.
+import unicode
 import ./handbook { Delay, Startup, Width, max_cycles, max_units, max_width }
 import ./layout { Layout }
 import ./machine { Machine, Timing }
@@ -15,7 +16,7 @@ pub table Problem   | message: Text {
   bad_startup       | "expected `startup N`, with N from 0 to {max_cycles}"
   bad_delay         | "expected `NAME DELAY UNIT...`, with a delay from 1 to {max_cycles}"
   bad_name          | "a name may only have ASCII letters, digits, `_`, `-` and `.`"
-  bad_line_ending   | "a line must end with LF or CR LF, and not with CR alone"
+  bad_line_ending   | "a line must end with LF or CR LF, and no other kind of line break"
   given_twice       | "an earlier line already gave this"
   nop_is_built_in   | "nop is built in, and can't be described"
   no_units          | "an instruction needs at least one unit"
@@ -43,8 +44,8 @@ pub fn parse(text: Str) -> Description {
 
   var draft = Draft {}
   for index, line in text.trim_prefix("\u{feff}").lines() {
-    // Many editors show a CR as a line break, so what follows it may be meant as another line.
-    if line.trim().has('\r') {
+    // What follows another kind of line break may be meant as a line of its own.
+    if unicode.trim(line).char_list().any(is_line_break) {
       fail Mistake { line_number: index + 1, problem: :bad_line_ending }
     }
 
@@ -103,6 +104,11 @@ fn Draft.units_named(edit self, names: [Str]) -> UnitSet {
   }
 
   units
+}
+
+// Besides LF, Unicode ends a line at VT, FF, CR, NEL, and its line and paragraph separators.
+fn is_line_break(char: Char) -> Bool {
+  char is '\u{b}' | '\u{c}' | '\r' | '\u{85}' | '\u{2028}' | '\u{2029}'
 }
 
 fn only_number(words: [Str]) -> Int? {
