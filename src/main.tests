@@ -1,8 +1,9 @@
 // These tests run the real main on a simulated computer.
 import server/scenarios { CommandResult, run_command, write_file }
+import ./handbook { Instruction }
 import ./machine { Machine }
 import ./reference { look_alikes, true_rivalry, unit_kinds }
-import ./samples { random_machine }
+import ./samples { machine_with, model_of, random_machine }
 
 fn with_tool(scene: fn()) { scenarios.run(main, autostart: false, scene) }
 
@@ -152,6 +153,25 @@ test "a run with no seed prints one that repeats it" with scenarios {
     seed = first.stdout.lines()[0].trim_prefix("Timing an invented machine, with seed ")
     expect run_command("--seed {seed.trim_suffix(".")}") == first
   })
+}
+
+// A machine that runs a cycle slower after this many programs. It has to be a provider, since
+// `answer_next` would also answer for a stopwatch that the code had put in its place.
+type Tiring { machine: Machine, programs_left: Int }
+
+Tiring is Stopwatch {
+  fn time(edit self, program: [Instruction]) -> Size {
+    @programs_left -= 1
+    @machine.run(program) + if @programs_left < 0 { 1 } else { 0 }
+  }
+}
+
+test "the printed score comes from the sealed machine, and not from the model" {
+  machine = machine_with(4, [0b01, 0b11])
+  programs_left = model_of(machine).experiments().size + 400
+  with Stopwatch = Tiring { machine, programs_left } {
+    expect study(["add", "mul"], 1).contains("\n400 of 1000 fresh")
+  }
 }
 
 fn refusal(message: Str) -> CommandResult {
