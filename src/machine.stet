@@ -59,5 +59,9 @@ pub fn Machine.run(self, program: [Instruction]) -> Int {
 }
 
 pub Machine is Stopwatch {
-  fn time(self, program: [Instruction]) -> Size { @run(program) }
+  fn time(self, program: [Instruction]) -> Size {
+    claim result == @run(program)
+
+    @run(program)
+  }
 }
