@@ -44,7 +44,7 @@ many instructions there are.
 4. An exhaustive search finds the layouts that fit those counts (src/search.stet).
 
 An invented machine takes a few milliseconds. One with an instruction for each of the 255 possible
-sets of units takes about 8 seconds and 300 MB.
+sets of units takes 10 to 20 seconds and 300 MB.
 
 ## What's proved, and what's tested
 **Enforced by the compiler:** the investigator is given one number, the count of instructions, and
@@ -55,8 +55,8 @@ code that invents a machine from the seed.
 - *Experiments.* Each one times just its recorded body, repeated, and keeps the cycles that the
   stopwatch returned.
 - *Delays.* An instruction's chains hold only that instruction, each copy reading the result of the
-  one before. The emulator takes one delay for each copy, plus the start-up. If a delay explains all
-  the chains, that delay is found.
+  one before. The emulator takes one delay for each copy, plus the start-up, and the stopwatch
+  returns that time unchanged. If a delay explains all the chains, that delay is found.
 - *Settled.* A layout is settled only if every layout that agrees with the unit counts is that one,
   with its units renamed. This holds for any number of instructions. The proof starts from the
   counts: reading those off the cycles is only tested.
@@ -64,18 +64,20 @@ code that invents a machine from the seed.
   agrees with the counts is left out of it. It says "more than 1000" only if it found more. That
   those found all fit, and are all different, is only tested.
 - *Who competes.* When a pair is searched and found to compete, or not to, no layout disagrees that
-  fits the counts and gives the two the numbers of units that were tried. The table's shortcuts are
-  only tested: it takes those numbers from one layout, tries "3 or more" units as just 3, and reuses
-  an answer for instructions that are alike. That each `?` is a real doubt is only tested too.
-- *The score.* The model is finished before the 1,000 programs are timed, and every layout in its
-  verdict is scored, with the delays that it states. Each trial has the stopwatch's own reading and
-  each layout's time for that same program, and none is dropped. Its error is that of its worst
-  prediction. Adding up the score is only tested.
+  fits the counts and gives the two the numbers of units that were tried. Making the table from
+  those searches is only tested: it takes those numbers from one layout, tries "3 or more" units as
+  just 3, and reuses an answer for instructions that are alike. That each `?` is a real doubt is
+  only tested too.
+- *The score.* The model is finished before the 1,000 programs are timed, and each layout that's
+  shown (up to three) is scored, with the delays that it states. Each trial has the stopwatch's own
+  reading and each layout's time for that same program, and none is dropped. Its error is that of
+  its worst prediction. That it's still the sealed machine behind the stopwatch is only tested, and
+  so is adding up the score.
 - *Descriptions.* No text can crash the parser.
 
 **Checked on every run,** with a proof that the check isn't skipped:
 - Each delay agrees exactly with every chain that was timed for it.
-- Each layout in the verdict reproduces the cycles of every experiment in the model.
+- Each layout that's shown reproduces the cycles of every experiment in the model.
 
 **Only tested,** besides what's named above:
 - A run finishes, and those two checks pass.
@@ -88,4 +90,5 @@ code that invents a machine from the seed.
   are true of the real machine.
 - The fresh programs differ from each other and from the experiments, don't depend on the model, and
   expose a slightly wrong one.
-- A description is read as written, and the report prints the model faithfully.
+- A description is read as written, and the report prints the model faithfully. `--reveal` numbers
+  the units as the model does.
