@@ -11,8 +11,8 @@
 - **Should a description be stricter?** Any word can name a unit, so a slip can be read as another
   machine: `add 1 cycle alu` has two units, and `Startup 5 cycles` is an instruction. Refusing those
   would take a stricter format, such as a line that declares the units.
-- **Should the score try every instruction?** Each fresh program draws 2 to 8 of them at random. With
-  about 700 instructions or more, some are likely to be in none, and the report doesn't say so.
+- **Should the score try every instruction?** Each fresh program draws 2 to 8 of them at random.
+  With about 700 instructions or more, some are likely to be in none, and the report doesn't say so.
 
 ## Rules that must always hold
 1. The investigator learns nothing about my machine except total cycle counts.
@@ -25,12 +25,12 @@
 
 ## Other rules
 - Layouts that differ only in the names or order of their units are one layout.
-- Instructions start together if there's any way to give each a unit of its own. An earlier one never
-  takes a unit that a later one needs, if it has another to go to.
+- Instructions start together if there's any way to give each a unit of its own. An earlier one
+  never takes a unit that a later one needs, if it has another to go to.
 - A unit that no instruction can use isn't part of a layout.
 - Two instructions "compete" if any unit can run both, even if each has others to go to.
-- A doubt is a result, so it exits with 0. It counts up to 1,000 layouts and shows up to three, which
-  needn't include the true one. The table of who competes covers all of them, counted or not.
+- A doubt is a result, so it exits with 0. It counts up to 1,000 layouts and shows up to three,
+  which needn't include the true one. The table of who competes covers all of them, counted or not.
 - Under a doubt, a fresh program is only predicted exactly if every layout shown gets it right.
 - In a description, `width`, `startup` and `nop` can't name an instruction. Names are ASCII letters,
   digits, `_`, `-` and `.`, and their case matters. Nothing may be given twice.

@@ -1,5 +1,4 @@
 import random
-import extra/ucd/breaks
 import ./reference { unit_kinds }
 import ./samples { random_machine }
 
@@ -77,17 +76,14 @@ test "nor is an instruction after another kind of line break" {
   expect mistake_in("width 2\nadd 1 a # fast\u{2028}mul 2 b\n") == (2, :bad_line_ending)
 }
 
-// Unicode's own rules say whether an editor has to start a new line after the character.
-fn starts_new_line(char: Char) -> Bool {
-  segments = breaks.line_segments("a{char}b").list()
-  segments.size > 1 and segments[0].break_kind == :mandatory
-}
+// The mandatory breaks of Unicode's line-breaking rules (UAX #14): classes BK, CR, LF and NL.
+const mandatory_breaks = [0x0b, 0x0c, 0x2028, 0x2029, 0x0d, 0x0a, 0x85]
 
 test "a description is read as an editor shows it, or else refused" {
   (first, second) = (each("add 1 a", "add 1 a # fast", "# mine"), each("mul 2 b", "startup 5"))
   for code in 0..=0x3000 {  // Unicode has no spaces or control characters above this.
     char = Char.of(u32(code)) else panic("the surrogates come later")
-    if starts_new_line(char) {
+    if mandatory_breaks.has(code) {
       text = "width 2\nxor 1 a\n{first}{char}{second}"
       expect mistake_in(text) == (3, :bad_line_ending)
         or parse(text) == parse(text.replace("{char}", "\n"))
