@@ -1,18 +1,7 @@
 # Notes
 
 ## Open questions
-- **Which processors are possible?** SPEC.md doesn't say, and "no other layout fits" only means
-  something within a known family. The family here starts 1 to 8 instructions a cycle, in order, on
-  at most 8 pipelined units, and an instruction may have a choice of units. Should it also have
-  units that stay busy, such as an old divider, or more than 8 of them?
-- **What may the investigator know beforehand?** It can't write a program without opcodes, so it's
-  told how many instructions there are, and it knows the family's rules. The width, the start-up
-  cost and the number of units are as secret as the delays.
-- **Should a description be stricter?** Any word can name a unit, so a slip can be read as another
-  machine: `add 1 cycle alu` has two units, and `Startup 5 cycles` is an instruction. Refusing those
-  would take a stricter format, such as a line that declares the units.
-- **Should the score try every instruction?** Each fresh program draws 2 to 8 of them at random.
-  With about 700 instructions or more, some are likely to be in none, and the report doesn't say so.
+None.
 
 ## Rules that must always hold
 1. The investigator learns nothing about my machine except total cycle counts.
@@ -22,8 +11,16 @@
 5. It says that two instructions compete, or that they don't, only if every layout that fits agrees.
 6. Its predictions are scored honestly, on programs that played no part in the deduction.
 7. My friend's description is run as written, or refused with the reason.
+8. My guess is called wrong just if some program tells it from the machine, and the program shown
+   really takes the two times stated.
+9. Practice gives away only what total cycles can show. Apart from `--reveal`, two described
+   machines that list the same instructions, and that no program tells apart, answer alike, word for
+   word.
+10. My program is timed as written, or refused with the reason.
 
 ## Other rules
+- Every machine starts 1 to 8 instructions a cycle, in order, on at most 8 units, all pipelined. An
+  instruction may have a choice of units.
 - Layouts that differ only in the names or order of their units are one layout.
 - Instructions start together if there's any way to give each a unit of its own. An earlier one
   never takes a unit that a later one needs, if it has another to go to.
@@ -33,8 +30,19 @@
   which needn't include the true one. The table of who competes covers all of them, counted or not.
 - Under a doubt, a fresh program is only predicted exactly if every layout shown gets it right.
 - In a description, `width`, `startup` and `nop` can't name an instruction. Names are ASCII letters,
-  digits, `_`, `-` and `.`, and their case matters. Nothing may be given twice.
+  digits, `_`, `-` and `.`, and their case matters. Nothing may be given twice. Any such word can
+  name a unit or an instruction, so `Startup 5 cycles` is an instruction.
 - A description's lines end with LF or CR LF. It's refused if any other line break, such as a lone
   CR, a form feed or U+2028, comes between two pieces of text, even in a comment.
 - The friend's names for units are never printed, even by `--reveal`. It numbers them as the model
   does, so a layout that's shown reads the same as the revealed one just if it's the true one.
+- Practice answers each line before it reads the next. Only a guess that fits waits for an
+  investigation, and only the first such guess.
+- Comments, blank lines and line ends in practice are as in a description. A line with another kind
+  of line break in it, or one that isn't UTF-8, is refused whole, and counts as one line.
+- In a program, a word before `*` is a count, in plain digits, and so `7 * 7` repeats an instruction
+  named `7`. Registers have no leading zeros. Brackets and repeats may nest to any depth.
+- If several shortest programs tell a guess from the machine, the one shown doesn't depend on the
+  order of either description's lines, or on their names for units.
+- A guess with several missing or unknown instructions is refused with one name of each kind.
+- If standard input can't be read, practice stops with exit code 2, and reveals nothing.

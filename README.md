@@ -43,6 +43,9 @@ many instructions there are.
    group can use. Earlier results choose the later mixes (src/survey.stet).
 4. An exhaustive search finds the layouts that fit those counts (src/search.stet).
 
+The score needn't try every instruction. Each fresh program draws 2 to 8 of them at random, so with
+about 700 instructions or more, some are likely to be in none.
+
 An invented machine takes a few milliseconds. One with an instruction for each of the 255 possible
 sets of units takes 10 to 20 seconds and 300 MB.
 
