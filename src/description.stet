@@ -44,13 +44,7 @@ pub fn parse(text: Str) -> Description {
 
   var draft = Draft {}
   for index, line in text.trim_prefix("\u{feff}").lines() {
-    // What follows another kind of line break may be meant as a line of its own.
-    if unicode.trim(line).char_list().any(is_line_break) {
-      fail Mistake { line_number: index + 1, problem: :bad_line_ending }
-    }
-
-    (content, _) = line.cut('#')
-    draft.add_line(content.words().list()) catch problem {
+    draft.add_line(content_of(line).words().list()) catch problem {
       fail Mistake { line_number: index + 1, problem }
     }
   }
@@ -62,6 +56,14 @@ pub fn parse(text: Str) -> Description {
 
   machine = Machine { width, startup: draft.startup else 0, timings: draft.timings.values() }
   Description { names: draft.timings.keys(), machine }
+}
+
+// Returns the line without its comment.
+pub fn content_of(line: Str) -> Str {
+  // What follows another kind of line break may be meant as a line of its own.
+  if unicode.trim(line).char_list().any(is_line_break) { fail Problem.bad_line_ending }
+  (content, _) = line.cut('#')
+  content
 }
 
 fn Draft.add_line(edit self, words: [Str]) {

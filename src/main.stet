@@ -1,6 +1,7 @@
-// sealed [FILE] [--seed N] [--reveal]
+// sealed [FILE] [--seed N] [--reveal] [--practice]
 //
-// Seals a machine behind a stopwatch, has the investigator work it out, and prints the report.
+// Seals a machine behind a stopwatch, has the investigator work it out, and prints the report. In
+// practice, the user gets the stopwatch instead.
 import cli
 import io
 import system
@@ -10,6 +11,7 @@ import ./evidence { format_evidence }
 import ./experiments { Stopwatch }
 import ./invention { invent }
 import ./investigator { investigate }
+import ./practice { Practice }
 import ./predictions { run_trials }
 
 // Deduces an emulated processor's instruction delays and shared units from cycle counts alone.
@@ -17,6 +19,7 @@ data Options {
   file: cli.File?,  // a friend's description of a machine; without one, a machine is invented
   seed: u64?,       // repeat a run: it chooses the invented machine and the fresh programs
   reveal: Bool,     // end with the machine's true description
+  practice: Bool,   // in place of the report, answer each line of input: `time PROGRAM`
 }
 
 Options is cli.Cli { file as "FILE" }
@@ -45,6 +48,32 @@ fn study(names: [Text], seed: u64) -> Text uses Stopwatch {
   format_evidence(model, names) + format_conclusions(model, trials, names)
 }
 
+// Answers standard input a line at a time, and returns the exit code.
+fn run_practice(names: [Text]) -> u8 {
+  claim never uses invent
+
+  practice = Practice(names)
+  var exit_code: u8 = 0, line_number = 0
+  say("Instructions: {names.join(" ")}")
+  io.each_stdin_line(line => {
+    line_number += 1
+    answer = practice.answer(line) catch refusal {
+      exit_code = refuse("line {line_number}: {refusal.reason}")
+      return
+    }
+
+    if answer is some(text) { say(text) }
+  })
+
+  exit_code
+}
+
+// An answer mustn't wait in the buffer while a later line is worked on.
+fn say(text: Str) {
+  Console.print(text)
+  _ = Stdout.flush()  // Output that's lost still ends in a failing exit code.
+}
+
 fn load(file: cli.File) -> Description { description.parse(io.read_text(file.path())) }
 
 fn refuse(message: Str) -> u8 { io.report(2, "sealed: {system.unquoted_line(message)}") }
@@ -60,9 +89,21 @@ fn main() -> u8 {
   }
 
   origin = if options.file is none { "an invented" } else { "a described" }
-  var report = "Timing {origin} machine, with seed {seed}.\n"
-  with Stopwatch = secret.machine { report.add(study(secret.names, seed)) }
-  if options.reveal { report.add("\n# The true machine\n{secret.format()}") }
-  Console.print(report.trim_end())
-  0
+  var exit_code: u8 = 0
+  with Stopwatch = secret.machine {
+    if options.practice {
+      with_seed = if options.file is none { ", with seed {seed}" } else { "" }
+      say("Practice on {origin} machine{with_seed}.")
+      exit_code = run_practice(secret.names) catch error { return refuse("{error}") }
+    } else {
+      report = study(secret.names, seed)
+      Console.print("Timing {origin} machine, with seed {seed}.\n{report.trim_end()}")
+    }
+  }
+
+  if options.reveal {
+    Console.print("\n# The true machine\n{secret.format().trim_end()}")
+  }
+
+  exit_code
 }
