@@ -5,7 +5,7 @@ import ./investigator { Model }
 import ./page { Row, section }
 import ./predictions { Trial }
 import ./rivalry { Rivalry }
-import ./verdict { Doubt, max_counted }
+import ./verdict { Doubt }
 
 const trials_shown = 5
 
@@ -34,7 +34,6 @@ fn inferred_model(model: Model, names: [Text]) -> Text {
 }
 
 fn explain_doubt(doubt: Doubt) -> Text {
-  count = doubt.count.map(count => "{count}") else "more than {max_counted}"
   shown = if doubt.count == doubt.examples.size {
     "they are"
   } else {
@@ -42,7 +41,7 @@ fn explain_doubt(doubt: Doubt) -> Text {
   }
 
   """
-    IN DOUBT: {count} layouts fit all the measurements, so none is picked.
+    IN DOUBT: {doubt.count_text()} layouts fit all the measurements, so none is picked.
     The machine is too narrow for any program to tell them apart. Here {shown}.
     """
 }

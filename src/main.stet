@@ -1,4 +1,4 @@
-// sealed [FILE] [--seed N] [--reveal] [--practice]
+// sealed [FILE] [--seed N] [--reveal] [--practice [--guess FILE]]
 //
 // Seals a machine behind a stopwatch, has the investigator work it out, and prints the report. In
 // practice, the user gets the stopwatch instead.
@@ -16,11 +16,12 @@ import ./predictions { run_trials }
 
 // Deduces an emulated processor's instruction delays and shared units from cycle counts alone.
 data Options {
-  file: cli.File?,  // a friend's description of a machine; without one, a machine is invented
-  seed: u64?,       // repeat a run: it chooses the invented machine and the fresh programs
-  reveal: Bool,     // end with the machine's true description
-  practice: Bool,   // in place of the report, answer each line of input: `time PROGRAM`
-}
+  file: cli.File?,   // a friend's description of a machine; without one, a machine is invented
+  seed: u64?,        // repeat a run: it chooses the invented machine and the fresh programs
+  reveal: Bool,      // end with the machine's true description
+  practice: Bool,    // in place of the report, answer each line of input: `time PROGRAM` or `guess`
+  guess: cli.File?,  // the description that `guess` checks, read afresh each time
+} where practice or guess is none, "--guess needs --practice"
 
 Options is cli.Cli { file as "FILE" }
 
@@ -49,11 +50,10 @@ fn study(names: [Text], seed: u64) -> Text uses Stopwatch {
 }
 
 // Answers standard input a line at a time, and returns the exit code.
-fn run_practice(names: [Text]) -> u8 {
+fn run_practice(names: [Text], guess_file: Path?) -> u8 {
   claim never uses invent
 
-  practice = Practice(names)
-  var exit_code: u8 = 0, line_number = 0
+  var practice = Practice(names, guess_file), exit_code: u8 = 0, line_number = 0
   say("Instructions: {names.join(" ")}")
   io.each_stdin_line(line => {
     line_number += 1
@@ -94,7 +94,9 @@ fn main() -> u8 {
     if options.practice {
       with_seed = if options.file is none { ", with seed {seed}" } else { "" }
       say("Practice on {origin} machine{with_seed}.")
-      exit_code = run_practice(secret.names) catch error { return refuse("{error}") }
+      exit_code = run_practice(secret.names, options.guess?.path()) catch error {
+        return refuse("{error}")
+      }
     } else {
       report = study(secret.names, seed)
       Console.print("Timing {origin} machine, with seed {seed}.\n{report.trim_end()}")

@@ -47,10 +47,20 @@ const marks = ascii_set(";*()")
 
 fn is_mark(token: Str) -> Bool { token.bytes.any(byte => marks.has(byte)) }
 
-// What a name means without registers. Nothing else that's bare writes r14, so it only ever waits
-// for a unit.
+// What a name means without registers. None of these writes r14, so they never wait for each
+// other's results.
 pub fn bare(opcode: Opcode) -> Instruction {
   :compute(Operation { opcode, target: 15, left: 14, right: 14 })
+}
+
+// Writes a program of bare names and nops.
+pub fn format(program: [Instruction], names: [Text]) -> Text {
+  steps = program.map(instruction => match instruction {
+    :nop => "nop"
+    :compute(operation) => names[operation.opcode]
+  })
+
+  steps.join("; ")
 }
 
 // A step that has begun and not yet ended. A repeat knows where in the program it began.

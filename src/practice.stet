@@ -1,27 +1,38 @@
 // Answers the commands of someone who is working the machine out by hand. Like the report, it has
 // the instructions' names and the stopwatch, and never sees the machine.
-import ./description { Problem, content_of }
+import io
+import ./description { Mistake, content_of }
 import ./experiments { Stopwatch }
+import ./guess { Guess, Mismatch }
 import ./handbook { Opcode }
-import ./notation { BadProgram, tokens_of }
+import ./investigator { investigate }
+import ./notation { tokens_of }
+import ./verdict { Verdict }
 
 // Why a line gets no answer.
 pub data Refusal { reason: Text }
 
-pub type Practice { opcodes: Map<Text, Opcode> }
+pub type Practice {
+  names: [Text],
+  opcodes: Map<Text, Opcode>,
+  guess_file: Path?,
+  verdict: Verdict? = none,  // the report's, once a guess has needed it
+}
 
-pub fn Practice.new(names: [Text]) -> Practice {
-  Practice { opcodes: Map.of_pairs(List.filled_by(names.size, at => (names[at], Opcode(at)))) }
+pub fn Practice.new(names: [Text], guess_file: Path?) -> Practice {
+  opcodes = Map.of_pairs(List.filled_by(names.size, at => (names[at], Opcode(at))))
+  Practice { names, opcodes, guess_file }
 }
 
 // Returns none for a line that has no command.
-pub fn Practice.answer(self, line: [u8]) -> Text? uses Stopwatch {
+pub fn Practice.answer(edit self, line: [u8]) -> Text? uses Stopwatch, files.read {
   text = line.utf8() else fail Refusal { reason: "the line isn't UTF-8" }
   content = content_of(text) catch problem { fail Refusal { reason: problem.message } }
   tokens = tokens_of(content)
   match tokens {
     [] => none
     ["time", ..] => @time(tokens[1..])
+    ["guess"] => @check(@read_guess())
     else => fail Refusal { reason: "expected `time PROGRAM` or `guess`" }
   }
 }
@@ -33,4 +44,38 @@ fn Practice.time(self, tokens: [Str]) -> Text {
 
   cycles = Stopwatch.time(program)
   if cycles == 1 { "1 cycle" } else { "{cycles} cycles" }  // `with_noun` would add commas.
+}
+
+fn Practice.read_guess(self) -> Guess {
+  file = @guess_file else fail Refusal { reason: "`guess` needs the option `--guess FILE`" }
+  Guess(description.parse(io.read_text(file)), @names) catch e {
+    fail Refusal {
+      reason: match e {
+        io.Error(error) => "can't read the guess: {error}"
+        Mistake(mistake) => "in the guess, {mistake.message()}"
+        Mismatch(mismatch) => mismatch.message()
+      },
+    }
+  }
+}
+
+fn Practice.check(edit self, guess: Guess) -> Text {
+  if guess.find_difference() is some(difference) {
+    command = "time {notation.format(difference.program, @names)}"
+    times = "Your guess takes {difference.guessed}, and the machine takes {difference.measured}."
+    return "Wrong. Try: {command.trim_end()}\n{times}"
+  }
+
+  match @report_verdict() {
+    :settled(_) => "Right. No other layout fits."
+    :in_doubt(doubt) => "Fits, as one of {doubt.count_text()} layouts that no program tells apart."
+  }
+}
+
+// An investigation can be slow, so there's at most one, and none until it's needed.
+fn Practice.report_verdict(edit self) -> Verdict {
+  if @verdict is some(known) { return known }
+  model = investigate(@names.size) catch _ { panic("the emulator doesn't follow the handbook") }
+  @verdict = model.verdict
+  model.verdict
 }

@@ -8,6 +8,10 @@ const max_examples = 3
 // `count` is none if more than `max_counted` layouts fit.
 pub data Doubt { examples: List<Layout>, count: Int? }
 
+pub fn Doubt.count_text(self) -> Text {
+  @count.map(count => "{count}") else "more than {max_counted}"
+}
+
 pub type Verdict = settled(Layout) | in_doubt(Doubt)
 
 pub fn judge(fitting: [Layout]) -> Verdict {
