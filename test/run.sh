@@ -1,5 +1,6 @@
 #!/bin/sh
 # Runs the built program, $PROGRAM, on many invented machines and on the largest described ones.
+# Then it practices, with the longest programs and through pipes.
 set -e
 
 expect_text() {
@@ -47,3 +48,48 @@ describe_largest 4 > narrow
 "$PROGRAM" narrow --seed 1 > out
 expect_text 'IN DOUBT: more than 1000 layouts'
 expect_text '1000 of 1000 fresh'
+
+# Practice on the largest machine, with the longest programs, spelled out and nested.
+{
+  echo 'time 1000000 * op1 r1 r1 r1'
+  printf 'time nop'; yes '; op255 r1 r1 r1' | head -n 999999 | tr -d '\n'; echo
+  printf 'time '; yes '1*(' | head -n 1000000 | tr -d '\n'
+  printf '1000000*nop'; yes ')' | head -n 1000000 | tr -d '\n'; echo
+  echo guess
+} > commands
+sed '$s/ u7$//' wide > mine
+"$PROGRAM" wide --practice --guess mine < commands > out
+expect_text '1000001000000000 cycles'
+expect_text '999999746000254 cycles'
+expect_text '1000125000 cycles'
+expect_text 'Wrong. Try: time op'
+
+expect_line() {
+  read -r line <&4
+  [ "$line" = "$1" ] || { echo "expected '$1', not '$line'"; exit 1; }
+}
+
+# Through pipes, each answer comes before the next line is sent. The guess doesn't exist at first,
+# and is then saved as editors do it, by a rename.
+printf 'width 2\nadd 3 a\n' > small
+mkfifo asked answered
+timeout 60 "$PROGRAM" --guess later --practice small < asked > answered 2>&1 &
+exec 3> asked 4< answered
+expect_line 'Practice on a described machine.'
+expect_line 'Instructions: add'
+echo x >&3
+expect_line 'sealed: line 1: expected `time PROGRAM` or `guess`'
+printf 'time add\nguess\n' >&3
+expect_line '3 cycles'
+expect_line "sealed: line 3: can't read the guess: \"later\": no such file or folder"
+printf 'width 2\nadd 4 a\n' > saved && mv saved later
+echo guess >&3
+expect_line 'Wrong. Try: time add'
+expect_line 'Your guess takes 4, and the machine takes 3.'
+cp small saved && mv saved later
+echo guess >&3
+expect_line 'Right. No other layout fits.'
+exec 3>&-
+status=0
+wait $! || status=$?
+[ "$status" = 2 ] || { echo "expected exit code 2, not $status"; exit 1; }

@@ -1,0 +1,102 @@
+import random
+import system { FakeDisk }
+import ./description { Description }
+import ./machine { Machine, Timing }
+import ./reference { look_alikes }
+import ./samples { random_machine }
+
+const names: List<Text> = ["mul", "add", "7", "time"]
+
+with Fs, Disk, FileInfo, FileControl = FakeDisk.new()
+
+// Describes the machine with its lines in any order, which also renumbers its units.
+fn shuffled(edit rng: random.Rng, machine: Machine) -> Text {
+  var lines = Description { names, machine }.format().lines().map(line => "{line}")
+  rng.shuffle(edit lines)
+  lines.join("\n")
+}
+
+fn answer_on(described: Str, line: Str) -> Text {
+  sealed = description.parse(described)
+  var practice = Practice(sealed.names, "mine.txt")
+  with Stopwatch = sealed.machine { practice.answer(line) else panic("the line has a command") }
+}
+
+fn cycles_on(described: Str, command: Str) -> Text { answer_on(described, command).cut(' ').0 }
+
+fn with_units(machine: Machine, sets: [u8]) -> Machine {
+  timings = List.filled_by(sets.size, at => Timing { ..machine.timings[at], units: sets[at] })
+  Machine { ..machine, timings }
+}
+
+// The machine's delays, on another's units and sometimes at its width.
+fn guess_at(machine: Machine, seed: Int) -> Machine {
+  other = random_machine(seed + 1000, names.size)
+  guessed = with_units(machine, other.timings.map(timing => timing.units))
+  if seed % 3 == 0 { Machine { ..guessed, width: other.width } } else { guessed }
+}
+
+test "the program that's shown takes the stated times when it's typed back in" {
+  var wrong_count = 0
+  for seed in 0..200 {
+    var rng = random.stream(u64(seed), 1)
+    machine = random_machine(seed, names.size)
+    (sealed, guessed) = (shuffled(edit rng, machine), shuffled(edit rng, guess_at(machine, seed)))
+    io.save("mine.txt", guessed)
+    answer = answer_on(sealed, "guess")
+    [advice, times] = answer.lines() else continue
+    command = advice.strip_prefix("Wrong. Try: ") else panic("only a wrong guess gets two lines")
+    (mine, true_time) = (cycles_on(guessed, command), cycles_on(sealed, command))
+    expect times == "Your guess takes {mine}, and the machine takes {true_time}."
+    expect mine != true_time
+    wrong_count += 1
+  }
+
+  expect wrong_count > 100
+}
+
+test "machines that no program tells apart answer alike, and each fits the other" {
+  set_time_limit(120s)
+  seed = each(0..100)
+  var rng = random.stream(u64(seed), 1)
+  machine = random_machine(seed, names.size)
+  twins = look_alikes(machine.timings.map(timing => timing.units), machine.width, 1001)
+  twin = with_units(machine, twins[rng.below(twins.size)])
+  fits = match twins.size {
+    1 => "Right. No other layout fits."
+    1001 => "Fits, as one of more than 1000 layouts that no program tells apart."
+    else => "Fits, as one of {twins.size} layouts that no program tells apart."
+  }
+
+  for guessed in [machine, twin, guess_at(machine, seed), guess_at(machine, seed + 1)] {
+    answers = [machine, twin].map(sealed => {
+      io.save("mine.txt", shuffled(edit rng, guessed))
+      answer_on(shuffled(edit rng, sealed), "guess")
+    })
+
+    expect answers[0] == answers[1]
+    if guessed == machine or guessed == twin { expect answers[0] == fits }
+  }
+}
+
+const sample = random_machine(1, names.size)
+
+// Only an investigation times a program as long as a burst.
+fn bursts_timed() -> Int {
+  Stopwatch.time.calls.count(call => call.args.program.size == 840)
+}
+
+test "only the first guess that fits waits for an investigation" with Stopwatch = sample {
+  var practice = Practice(names, "mine.txt")
+  _ = practice.answer("time add")
+  expect Stopwatch.time.calls.size == 1
+
+  io.save("mine.txt", Description { names, machine: Machine { ..sample, startup: 999 } }.format())
+  _ = practice.answer("guess")
+  expect bursts_timed() == 0
+
+  io.save("mine.txt", Description { names, machine: sample }.format())
+  first = practice.answer("guess")
+  expect bursts_timed() == 1 + names.size
+  expect practice.answer("guess") == first and bursts_timed() == 1 + names.size
+}
