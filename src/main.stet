@@ -23,7 +23,7 @@ data Options {
   guess: cli.File?,  // the description that `guess` checks, read afresh each time
 } where practice or guess is none, "--guess needs --practice"
 
-Options is cli.Cli { file as "FILE" }
+Options is cli.Cli { file as "FILE", guess as "--guess FILE" }
 
 // The report is written from the instructions' names and the stopwatch, and never sees the machine.
 fn study(names: [Text], seed: u64) -> Text uses Stopwatch {
