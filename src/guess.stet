@@ -8,7 +8,7 @@ import ./description { Description }
 import ./experiments { Stopwatch }
 import ./handbook { Instruction, Opcode }
 import ./machine { Machine }
-import ./notation { bare }
+import ./notation { bare, is_bare }
 import ./units { UnitSet }
 
 // `machine` has the sealed machine's opcodes. They're tried in the order of their names, so that
@@ -28,6 +28,21 @@ pub fn Mismatch.message(self) -> Text {
 }
 
 pub fn Guess.new(described: Description, names: [Text]) -> Guess {
+  // It's refused unless it has just these instructions, and each keeps what was written for it.
+  claim succeeds
+    == (names.all(name => described.names.has(name))
+      and described.names.all(name => names.has(name)))
+  claim if succeeds {
+    result.machine.width == described.machine.width
+      and result.machine.startup == described.machine.startup
+      and result.machine.timings.size == names.size
+      and every opcode, timing in result.machine.timings {
+        any at, name in described.names {
+          name == names[opcode] and timing == described.machine.timings[at]
+        }
+      }
+  }
+
   timings = Map.of_pairs(List.filled_by(described.names.size, at => {
     (described.names[at], described.machine.timings[at])
   }))
@@ -38,7 +53,7 @@ pub fn Guess.new(described: Description, names: [Text]) -> Guess {
   if missing is not none or unknown is not none { fail Mismatch { missing, unknown } }
 
   Guess {
-    machine: Machine { ..described.machine, timings: names.filter_map(name => timings.get(name)) },
+    machine: Machine { ..described.machine, timings: names.map(name => timings[name]) },
     by_name: List.filled_by(names.size, at => Opcode(at)).sorted_by(opcode => names[opcode]),
   }
 }
@@ -50,6 +65,21 @@ pub data Difference { program: List<Instruction>, guessed: Int, measured: Size }
 // to the next, that counts every group's units, up to the size that has been tried. And those
 // counts decide what can start together.
 pub fn Guess.find_difference(self) -> Difference? uses Stopwatch {
+  // The program really takes the two times, and they differ.
+  claim if result is some(found) {
+    is_bare(found.program)
+      and found.guessed == @machine.run(found.program)
+      and found.guessed != found.measured
+      and any Stopwatch.time(program) returned cycles {
+        program == found.program and cycles == found.measured
+      }
+  }
+
+  // No reading that's against the guess is passed over.
+  claim if result is none {
+    every Stopwatch.time(program) returned cycles { cycles == @machine.run(program) }
+  }
+
   full_mixes = @full_mixes()
   for size in 0..=@machine.width + 1 {
     if @compare(List.filled(size, Instruction.nop)) is some(difference) { return difference }

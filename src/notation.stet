@@ -3,6 +3,9 @@ import ./handbook { Instruction, Opcode, Operation, Register, register_count }
 
 const max_instructions = 1_000_000
 
+type Count = Int where 1 <= it <= max_instructions
+type Position = Int where 0 <= it <= max_instructions
+
 pub type BadProgram =
   | missing_step
   | missing_semicolon(Text)
@@ -30,6 +33,8 @@ pub fn BadProgram.message(self) -> Text {
 
 // Splits the text into words and marks.
 pub fn tokens_of(text: Str) -> List<Str> {
+  claim never panics
+
   var tokens = List<Str>()
   for word in text.words() {
     var rest = word
@@ -53,8 +58,18 @@ pub fn bare(opcode: Opcode) -> Instruction {
   :compute(Operation { opcode, target: 15, left: 14, right: 14 })
 }
 
-// Writes a program of bare names and nops.
+// The program has only bare names and nops.
+pub spec fn is_bare(program: [Instruction]) -> Bool {
+  every instruction in program {
+    if instruction is :compute(operation) {
+      operation.target == 15 and operation.left == 14 and operation.right == 14
+    }
+  }
+}
+
 pub fn format(program: [Instruction], names: [Text]) -> Text {
+  proved require is_bare(program)
+
   steps = program.map(instruction => match instruction {
     :nop => "nop"
     :compute(operation) => names[operation.opcode]
@@ -64,15 +79,18 @@ pub fn format(program: [Instruction], names: [Text]) -> Text {
 }
 
 // A step that has begun and not yet ended. A repeat knows where in the program it began.
-type OpenStep = bracket | repeat(count: Size, start: Size)
+type OpenStep = bracket | repeat(count: Count, start: Position)
 
 // It keeps its own stack, so that steps can nest to any depth.
 pub fn parse(tokens: [Str], opcodes: Map<Text, Opcode>) -> List<Instruction> {
+  claim never panics
   claim if succeeds { result.size <= 1_000_000 }
 
   var program = List<Instruction>(), open = List<OpenStep>(), rest = tokens
   if tokens.is_empty() { return program }
   loop {
+    invariant program.size <= max_instructions
+
     match rest {
       ["(", ..] => {
         open.push(:bracket)
@@ -90,6 +108,8 @@ pub fn parse(tokens: [Str], opcodes: Map<Text, Opcode>) -> List<Instruction> {
         end_repeats(edit program, edit open)
 
         while rest is [")", ..] {
+          invariant program.size <= max_instructions
+
           if open.pop() is none { fail BadProgram.unopened_bracket }
           rest = rest[1..]
           end_repeats(edit program, edit open)
@@ -108,6 +128,9 @@ pub fn parse(tokens: [Str], opcodes: Map<Text, Opcode>) -> List<Instruction> {
 
 // A step has just ended, and so has each repeat that it belongs to.
 fn end_repeats(edit program: List<Instruction>, edit open: List<OpenStep>) {
+  proved require program.size <= max_instructions
+  claim program.size <= max_instructions
+
   while open.last() is some(:repeat(count, start)) {
     size = program.size - start
     if start + count * size > max_instructions { fail BadProgram.too_long }
@@ -116,7 +139,7 @@ fn end_repeats(edit program: List<Instruction>, edit open: List<OpenStep>) {
   }
 }
 
-fn read_count(word: Str) -> Size {
+fn read_count(word: Str) -> Count {
   if not word.bytes.all(byte => byte.is_digit()) { fail BadProgram.bad_count(word) }
   count = word.bytes.parse_digits_max(10, max_instructions) else fail BadProgram.too_long
   if count == 0 { fail BadProgram.bad_count(word) }

@@ -3,7 +3,7 @@
 import io
 import ./description { Mistake, content_of }
 import ./experiments { Stopwatch }
-import ./guess { Guess, Mismatch }
+import ./guess { Difference, Guess, Mismatch }
 import ./handbook { Opcode }
 import ./investigator { investigate }
 import ./notation { tokens_of }
@@ -26,6 +26,9 @@ pub fn Practice.new(names: [Text], guess_file: Path?) -> Practice {
 
 // Returns none for a line that has no command.
 pub fn Practice.answer(edit self, line: [u8]) -> Text? uses Stopwatch, files.read {
+  // Nothing waits for an investigation but a guess that fits.
+  claim before investigate(_) { last Guess.find_difference returned none }
+
   text = line.utf8() else fail Refusal { reason: "the line isn't UTF-8" }
   content = content_of(text) catch problem { fail Refusal { reason: problem.message } }
   tokens = tokens_of(content)
@@ -38,6 +41,15 @@ pub fn Practice.answer(edit self, line: [u8]) -> Text? uses Stopwatch, files.rea
 }
 
 fn Practice.time(self, tokens: [Str]) -> Text {
+  // It times just the program that was read, or nothing, and prints the stopwatch's reading.
+  claim Stopwatch.time.calls.size == if succeeds { 1 } else { 0 }
+  claim before Stopwatch.time(timed) { last notation.parse returned parsed and timed == parsed }
+  claim if succeeds {
+    every Stopwatch.time(_) returned reading {
+      result == if reading == 1 { "1 cycle" } else { "{reading} cycles" }
+    }
+  }
+
   program = notation.parse(tokens, @opcodes) catch problem {
     fail Refusal { reason: problem.message() }
   }
@@ -60,16 +72,30 @@ fn Practice.read_guess(self) -> Guess {
 }
 
 fn Practice.check(edit self, guess: Guess) -> Text {
-  if guess.find_difference() is some(difference) {
-    command = "time {notation.format(difference.program, @names)}"
-    times = "Your guess takes {difference.guessed}, and the machine takes {difference.measured}."
-    return "Wrong. Try: {command.trim_end()}\n{times}"
+  // It's called wrong just if a difference was found, and is told what that was.
+  claim Guess.find_difference.calls.size == 1
+  claim every Guess.find_difference(checked) returned found {
+    checked == guess
+      and if found is some(difference) {
+        result == wrong_answer(difference, @names)
+      } else {
+        not result.starts_with("Wrong")
+      }
   }
 
+  if guess.find_difference() is some(difference) { return wrong_answer(difference, @names) }
   match @report_verdict() {
     :settled(_) => "Right. No other layout fits."
     :in_doubt(doubt) => "Fits, as one of {doubt.count_text()} layouts that no program tells apart."
   }
+}
+
+fn wrong_answer(difference: Difference, names: [Text]) -> Text {
+  proved require notation.is_bare(difference.program)
+
+  command = "time {notation.format(difference.program, names)}"
+  times = "Your guess takes {difference.guessed}, and the machine takes {difference.measured}."
+  "Wrong. Try: {command.trim_end()}\n{times}"
 }
 
 // An investigation can be slow, so there's at most one, and none until it's needed.
