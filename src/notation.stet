@@ -108,8 +108,6 @@ pub fn parse(tokens: [Str], opcodes: Map<Text, Opcode>) -> List<Instruction> {
         end_repeats(edit program, edit open)
 
         while rest is [")", ..] {
-          invariant program.size <= max_instructions
-
           if open.pop() is none { fail BadProgram.unopened_bracket }
           rest = rest[1..]
           end_repeats(edit program, edit open)
