@@ -7,6 +7,7 @@ it showed, then the inferred model, and then how well that predicts 1,000 fresh 
     stet build -o tmp/sealed
     tmp/sealed                      # invents a machine, and prints the seed that repeats the run
     tmp/sealed --seed 7 --reveal    # ends with the true machine, to compare with
+    tmp/sealed --seed 7 --practice  # lets you work it out yourself
 
 ## A friend's machine
 
@@ -33,6 +34,39 @@ description is refused with the reason, and exit code 2. The report on this one 
 A machine that starts three instructions a cycle can't show whether it has a fourth unit. With
 `width 4`, the layout is settled.
 
+## Practice
+With `--practice` there's no report. You time your own programs, and write what you think in a
+description, which `guess` reads afresh each time. Here the typed lines are marked with `>`, though
+there's no prompt, and tmp/mine.txt begins as tmp/friend.txt with just one unit for `mul`.
+
+    tmp/sealed tmp/friend.txt --practice --guess tmp/mine.txt
+      Practice on a described machine.
+      Instructions: add mul div
+    > time
+      5 cycles
+    > time 10 * mul r1 r1 r1   # each waits for the one before
+      45 cycles
+    > guess
+      Wrong. Try: time mul; mul
+      Your guess takes 10, and the machine takes 9.
+    > guess                    # after changing that line to `mul 4 b c`
+      Fits, as one of 2 layouts that no program tells apart.
+
+A program is empty, or is steps with `;` between them. It has at most 1,000,000 instructions.
+
+| Step | Meaning |
+|-|-|
+| `nop` | takes up one place in the width, and no unit |
+| `mul r1 r2 r3` | writes r1, and reads r2 and r3; the registers are `r0` to `r15` |
+| `mul` | short for `mul r15 r14 r14` |
+| `10 * STEP` | the step, repeated |
+| `(add; 2 * mul)` | several steps as one |
+
+A guess has just the machine's instructions, in any order. A wrong one gets a shortest program that
+shows it. One that fits gets `Right. No other layout fits.` only if the report would be settled.
+A bad line is refused on standard error, and practice goes on, but then exits with 2. `--reveal`
+prints the true machine at the end of input.
+
 ## How it works
 src/handbook.stet has the rules that all the machines follow. The investigator knows those, and how
 many instructions there are.
@@ -47,12 +81,14 @@ The score needn't try every instruction. Each fresh program draws 2 to 8 of them
 about 700 instructions or more, some are likely to be in none.
 
 An invented machine takes a few milliseconds. One with an instruction for each of the 255 possible
-sets of units takes 10 to 20 seconds and 300 MB.
+sets of units takes 10 to 20 seconds and 300 MB. In practice, only the first guess that fits waits
+for that. Whether a guess is wrong is found with the stopwatch too (src/guess.stet).
 
 ## What's proved, and what's tested
 **Enforced by the compiler:** the investigator is given one number, the count of instructions, and
 can reach nothing but a stopwatch that returns total cycles. Neither it nor the scoring can call the
-code that invents a machine from the seed.
+code that invents a machine from the seed. Nor can practice, whose answers come from the
+instructions' names, your input, your guess's file and that same stopwatch.
 
 **Proved,** for runs that finish:
 - *Experiments.* Each one times just its recorded body, repeated, and keeps the cycles that the
@@ -77,6 +113,14 @@ code that invents a machine from the seed.
   its worst prediction. That it's still the sealed machine behind the stopwatch is only tested, and
   so is adding up the score.
 - *Descriptions.* No text can crash the parser.
+- *Your programs.* No text can crash their parser, and none that it accepts has over 1,000,000
+  instructions. `time` times just what was parsed, once, and states the stopwatch's reading. That
+  it's parsed as written is only tested.
+- *Your guesses.* One that parses is refused just if its instructions aren't the machine's, and
+  keeps its width, start-up, delays and units. It's called wrong just if one of the programs that
+  were tried took another time on it than on the stopwatch. That program has only bare names and
+  nops, and comes with those two times. Writing them out is only tested. No investigation starts
+  unless a guess has passed.
 
 **Checked on every run,** with a proof that the check isn't skipped:
 - Each delay agrees exactly with every chain that was timed for it.
@@ -95,3 +139,10 @@ code that invents a machine from the seed.
   expose a slightly wrong one.
 - A description is read as written, and the report prints the model faithfully. `--reveal` numbers
   the units as the model does.
+- A guess that passes can't be told from the machine by any program, and a wrong one's program is a
+  shortest. For 150 pairs of small machines, that's compared with trying every program of up to five
+  instructions on three registers. For 6,000 pairs of up to ten instructions, and all layouts of
+  two, it's compared with counting every group's units.
+- A guess that fits gets the report's verdict and count.
+- Machines that no program tells apart answer alike, even if they list their instructions in
+  different orders. Only the opening shows the order.
