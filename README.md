@@ -141,8 +141,8 @@ instructions' names, your input, your guess's file and that same stopwatch.
   the units as the model does.
 - A guess that passes can't be told from the machine by any program, and a wrong one's program is a
   shortest. For 150 pairs of small machines, that's compared with trying every program of up to five
-  instructions on three registers. For 6,000 pairs of up to ten instructions, and all layouts of
-  two, it's compared with counting every group's units.
+  instructions, drawn from 13 that may wait for each other. For 6,000 pairs of up to ten
+  instructions, and all layouts of two, it's compared with counting every group's units.
 - A guess that fits gets the report's verdict and count.
-- Machines that no program tells apart answer alike, even if they list their instructions in
-  different orders. Only the opening shows the order.
+- Machines that no program tells apart answer a guess alike, even if they list their instructions in
+  different orders.
