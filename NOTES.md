@@ -1,7 +1,10 @@
 # Notes
 
 ## Open questions
-None.
+- Should a hint tell what no program can show? The ticket asks for an instruction's number of units
+  and for all that share one with it, but a narrow machine can hide both, and rule 9 forbids giving
+  them away. Rule 9 is kept, so there a hint states the doubt (see below). Exact hints would need an
+  exception to it, as `--reveal` has.
 
 ## Rules that must always hold
 1. The investigator learns nothing about my machine except total cycle counts.
@@ -17,6 +20,8 @@ None.
    machines that list the same instructions, and that no program tells apart, answer alike, word for
    word.
 10. My program is timed as written, or refused with the reason.
+11. What a hint says is true of the machine.
+12. Asking for a hint changes no other answer.
 
 ## Other rules
 - Every machine starts 1 to 8 instructions a cycle, in order, on at most 8 units, all pipelined. An
@@ -36,8 +41,13 @@ None.
   CR, a form feed or U+2028, comes between two pieces of text, even in a comment.
 - The friend's names for units are never printed, even by `--reveal`. It numbers them as the model
   does, so a layout that's shown reads the same as the revealed one just if it's the true one.
-- Practice answers each line before it reads the next. Only a guess that fits waits for an
-  investigation, and only the first such guess.
+- Practice answers each line before it reads the next. Only a hint or a guess that fits waits for an
+  investigation, and only the first of those.
+- A hint says what the report would. An instruction with enough units to fill a width of 3 `can run
+  on 3 or more units`, and likewise for any width below 8.
+- Instructions that share a unit with a hint's in only some of the layouts that fit get a line of
+  their own, `It may also compete with: mul`. If none is certain, the second line is `It may compete
+  with: mul`. `It competes with nothing.` is only said where that's certain.
 - Comments, blank lines and line ends in practice are as in a description. A line with another kind
   of line break in it, or one that isn't UTF-8, is refused whole, and counts as one line.
 - In a program, a word before `*` is a count, in plain digits, and so `7 * 7` repeats an instruction
