@@ -82,7 +82,8 @@ fn opcodes_in(experiment: Experiment) -> List<Opcode> {
   })
 }
 
-fn count_text(finding: Finding, survey: Survey) -> Text {
+// As in "2", or "3 or more" if the width hides the rest.
+pub fn count_text(finding: Finding, survey: Survey) -> Text {
   count = finding.unit_count()
   if count == survey.width and count < max_units { "{count} or more" } else { "{count}" }
 }
