@@ -19,7 +19,7 @@ data Options {
   file: cli.File?,   // a friend's description of a machine; without one, a machine is invented
   seed: u64?,        // repeat a run: it chooses the invented machine and the fresh programs
   reveal: Bool,      // end with the machine's true description
-  practice: Bool,    // in place of the report, answer each line of input: `time PROGRAM` or `guess`
+  practice: Bool,    // in place of the report, answer `time PROGRAM`, `guess` and `hint NAME` lines
   guess: cli.File?,  // the description that `guess` checks, read afresh each time
 } where practice or guess is none, "--guess needs --practice"
 

@@ -5,9 +5,9 @@ import ./description { Mistake, content_of }
 import ./experiments { Stopwatch }
 import ./guess { Difference, Guess, Mismatch }
 import ./handbook { Opcode }
-import ./investigator { investigate }
+import ./hint { format_hint }
+import ./investigator { Model, investigate }
 import ./notation { tokens_of }
-import ./verdict { Verdict }
 
 // Why a line gets no answer.
 pub data Refusal { reason: Text }
@@ -16,7 +16,7 @@ pub type Practice {
   names: [Text],
   opcodes: Map<Text, Opcode>,
   guess_file: Path?,
-  verdict: Verdict? = none,  // the report's, once a guess has needed it
+  model: Frozen<Model>? = none,  // the report's, once a guess or a hint has needed it
 }
 
 pub fn Practice.new(names: [Text], guess_file: Path?) -> Practice {
@@ -26,8 +26,10 @@ pub fn Practice.new(names: [Text], guess_file: Path?) -> Practice {
 
 // Returns none for a line that has no command.
 pub fn Practice.answer(edit self, line: [u8]) -> Text? uses Stopwatch, files.read {
-  // Nothing waits for an investigation but a guess that fits.
-  claim before investigate(_) { last Guess.find_difference returned none }
+  // Nothing waits for an investigation but a guess that fits, or a hint that isn't refused.
+  claim before investigate(_) {
+    last Guess.find_difference returned none or last Practice.read_opcode returned _
+  }
 
   text = line.utf8() else fail Refusal { reason: "the line isn't UTF-8" }
   content = content_of(text) catch problem { fail Refusal { reason: problem.message } }
@@ -36,7 +38,8 @@ pub fn Practice.answer(edit self, line: [u8]) -> Text? uses Stopwatch, files.rea
     [] => none
     ["time", ..] => @time(tokens[1..])
     ["guess"] => @check(@read_guess())
-    else => fail Refusal { reason: "expected `time PROGRAM` or `guess`" }
+    ["hint", ..] => @hint(@read_opcode(tokens[1..]))
+    else => fail Refusal { reason: "expected `time PROGRAM`, `guess` or `hint NAME`" }
   }
 }
 
@@ -84,7 +87,7 @@ fn Practice.check(edit self, guess: Guess) -> Text {
   }
 
   if guess.find_difference() is some(difference) { return wrong_answer(difference, @names) }
-  match @report_verdict() {
+  match @report_model().verdict {
     :settled(_) => "Right. No other layout fits."
     :in_doubt(doubt) => "Fits, as one of {doubt.count_text()} layouts that no program tells apart."
   }
@@ -98,10 +101,21 @@ fn wrong_answer(difference: Difference, names: [Text]) -> Text {
   "Wrong. Try: {command.trim_end()}\n{times}"
 }
 
+fn Practice.read_opcode(self, tokens: [Str]) -> Opcode {
+  [name] = tokens else fail Refusal { reason: "expected `hint NAME`, with just one name" }
+  if name == "nop" { fail Refusal { reason: "nop is built in, and has no hint" } }
+  @opcodes.get(name) else fail Refusal { reason: "the machine has no instruction `{name}`" }
+}
+
+fn Practice.hint(edit self, opcode: Opcode) -> Text uses Stopwatch {
+  format_hint(@report_model(), opcode, @names)
+}
+
 // An investigation can be slow, so there's at most one, and none until it's needed.
-fn Practice.report_verdict(edit self) -> Verdict {
-  if @verdict is some(known) { return known }
-  model = investigate(@names.size) catch _ { panic("the emulator doesn't follow the handbook") }
-  @verdict = model.verdict
-  model.verdict
+fn Practice.report_model(edit self) -> Frozen<Model> {
+  if @model is some(known) { return known }
+  found = investigate(@names.size) catch _ { panic("the emulator doesn't follow the handbook") }
+  model = Frozen.of(found)
+  @model = model
+  model
 }

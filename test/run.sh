@@ -78,7 +78,7 @@ exec 3> asked 4< answered
 expect_line 'Practice on a described machine.'
 expect_line 'Instructions: add'
 echo x >&3
-expect_line 'sealed: line 1: expected `time PROGRAM` or `guess`'
+expect_line 'sealed: line 1: expected `time PROGRAM`, `guess` or `hint NAME`'
 printf 'time add\nguess\n' >&3
 expect_line '3 cycles'
 expect_line "sealed: line 3: can't read the guess: \"later\": no such file or folder"
