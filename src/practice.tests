@@ -100,3 +100,63 @@ test "only the first guess that fits waits for an investigation" with Stopwatch 
   expect bursts_timed() == 1 + names.size
   expect practice.answer("guess") == first and bursts_timed() == 1 + names.size
 }
+
+test "hints and guesses share one investigation, which no bad hint waits for"
+    with Stopwatch = sample {
+  io.save("mine.txt", Description { names, machine: sample }.format())
+  var practice = Practice(names, "mine.txt")
+  for line in ["hint", "hint nop", "hint sub", "hint add mul"] {
+    expect practice.answer(line) fails Refusal { .. }
+  }
+
+  expect Stopwatch.time.calls.is_empty()
+
+  _ = practice.answer(each("hint mul", "guess"))
+  timed = Stopwatch.time.calls.size
+  _ = practice.answer("hint add")
+  expect Stopwatch.time.calls.size == timed
+
+  _ = practice.answer("guess")
+  expect bursts_timed() == 1 + names.size
+}
+
+// Puts each line's words in order, since a hint lists its rivals as the description does.
+fn sorted_words(hint: Str) -> List<List<Text>> {
+  hint.lines().map(line => line.words().map(word => "{word}").sorted())
+}
+
+test "machines that no program tells apart give the same hints" {
+  set_time_limit(120s)
+  seed = each(0..100)
+  var rng = random.stream(u64(seed), 1)
+  machine = random_machine(seed, names.size)
+  twins = look_alikes(machine.timings.map(timing => timing.units), machine.width, 1001)
+  twin = with_units(machine, twins[rng.below(twins.size)])
+  command = "hint {names[rng.below(names.size)]}"
+  hint = answer_on(Description { names, machine }.format(), command)
+  expect answer_on(Description { names, machine: twin }.format(), command) == hint
+  expect sorted_words(answer_on(shuffled(edit rng, twin), command)) == sorted_words(hint)
+}
+
+fn Practice.reply(edit self, line: Str) -> Text? {
+  @answer(line) catch refusal { "refused: {refusal.reason}" }
+}
+
+test "each line gets the answer that it would get if it were the only one" {
+  seed = each(0..40)
+  var rng = random.stream(u64(seed), 1)
+  machine = random_machine(seed, names.size)
+  guesses = [machine, guess_at(machine, seed)].map(guessed => shuffled(edit rng, guessed))
+  commands = names.map(name => "hint {name}")
+    + ["hint sub", "guess", "guess", "time 9 * (add; mul r1 r1 r1)", "time 7; time", "help"]
+
+  var practice = Practice(names, "mine.txt")
+  with Stopwatch = machine {
+    for _ in 0..12 {
+      io.save("mine.txt", guesses[rng.below(guesses.size)])
+      command = commands[rng.below(commands.size)]
+      var fresh = Practice(names, "mine.txt")
+      expect practice.reply(command) == fresh.reply(command)
+    }
+  }
+}

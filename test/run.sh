@@ -64,6 +64,18 @@ expect_text '999999746000254 cycles'
 expect_text '1000125000 cycles'
 expect_text 'Wrong. Try: time op'
 
+# A hint for each of its instructions. Only the first waits for an investigation.
+seq 1 255 | sed 's/^/hint op/' > commands
+"$PROGRAM" wide --practice < commands > out
+expect_text 'op1 has a delay of 1000000000, and can run on 1 unit.'
+expect_text "It competes with: $(seq 3 2 255 | sed 's/^/op/' | paste -sd ' ')"
+expect_text 'op255 has a delay of 999999746, and can run on 8 units.'
+[ "$(grep -c '^It competes with: ' out)" = 255 ] || { echo 'expected 255 hints'; exit 1; }
+
+"$PROGRAM" narrow --practice < commands > out
+expect_text 'op255 has a delay of 999999746, and can run on 4 or more units.'
+expect_text "It may compete with: $(seq 1 254 | sed 's/^/op/' | paste -sd ' ')"
+
 expect_line() {
   read -r line <&4
   [ "$line" = "$1" ] || { echo "expected '$1', not '$line'"; exit 1; }
@@ -89,6 +101,9 @@ expect_line 'Your guess takes 4, and the machine takes 3.'
 cp small saved && mv saved later
 echo guess >&3
 expect_line 'Right. No other layout fits.'
+echo hint add >&3
+expect_line 'add has a delay of 3, and can run on 1 unit.'
+expect_line 'It competes with nothing.'
 exec 3>&-
 status=0
 wait $! || status=$?
