@@ -5,6 +5,7 @@ import ./handbook { Opcode, max_units }
 import ./investigator { Model }
 import ./page { Row, section }
 import ./survey { Finding, Survey, mix_rounds, unhindered_cycles }
+import ./units { UnitSet }
 
 pub fn format_evidence(model: Model, names: [Text]) -> Text {
   calibration(model) + chains(model, names) + bursts(model, names) + mixes(model, names)
@@ -84,6 +85,17 @@ fn opcodes_in(experiment: Experiment) -> List<Opcode> {
 
 // As in "2", or "3 or more" if the width hides the rest.
 pub fn count_text(finding: Finding, survey: Survey) -> Text {
+  // It's true of any units that could have given this count, and exact if the width allows.
+  claim every units: UnitSet {
+    if min(units.count_ones(), survey.width) == finding.unit_count() {
+      if units.count_ones() < survey.width or survey.width == 8 {
+        result == "{units.count_ones()}"
+      } else {
+        result == "{survey.width} or more"
+      }
+    }
+  }
+
   count = finding.unit_count()
   if count == survey.width and count < max_units { "{count} or more" } else { "{count}" }
 }

@@ -20,12 +20,22 @@ pub fn format_hint(model: Model, opcode: Opcode, names: [Text]) -> Text {
 
 // `rivalries` is the opcode's row of the table of who competes.
 fn others_with(wanted: Rivalry, rivalries: [Rivalry], opcode: Opcode) -> List<Opcode> {
+  claim every other: Opcode {
+    result.has(other) == (other != opcode and rivalries.get(other) == wanted)
+  }
+
+  claim every at in 1..result.size { result[at - 1] < result[at] }
+
   List
     .filled_by(rivalries.size, other => Opcode(other))
     .filter(other => other != opcode and rivalries[other] == wanted)
 }
 
 fn format_rivals(certain: [Text], possible: [Text]) -> Text {
+  // Nobody is told that there's no rival while there may be one.
+  claim result.starts_with("It competes with nothing")
+    == (certain.is_empty() and possible.is_empty())
+
   competes = "It competes with: {certain.join(" ")}"
   match (certain, possible) {
     ([], []) => "It competes with nothing."

@@ -102,17 +102,31 @@ fn wrong_answer(difference: Difference, names: [Text]) -> Text {
 }
 
 fn Practice.read_opcode(self, tokens: [Str]) -> Opcode {
+  claim succeeds == (tokens is [name] and name != "nop" and @opcodes.has(name))
+  claim if succeeds { @opcodes.get(tokens[0]) == result }
+
   [name] = tokens else fail Refusal { reason: "expected `hint NAME`, with just one name" }
   if name == "nop" { fail Refusal { reason: "nop is built in, and has no hint" } }
   @opcodes.get(name) else fail Refusal { reason: "the machine has no instruction `{name}`" }
 }
 
 fn Practice.hint(edit self, opcode: Opcode) -> Text uses Stopwatch {
+  // It changes nothing but the kept model, and only if there was none.
+  claim identical(self, Practice { ..old self, model: @model })
+  claim if old @model is not none {
+    identical(@model, old @model) and Stopwatch.time never called
+  }
+
+  claim @model is some(model) and result == format_hint(model, opcode, @names)
+
   format_hint(@report_model(), opcode, @names)
 }
 
 // An investigation can be slow, so there's at most one, and none until it's needed.
 fn Practice.report_model(edit self) -> Frozen<Model> {
+  claim investigate.calls.size == if old @model is none { 1 } else { 0 }
+  claim every investigate(_) returned found { identical(result, Frozen.of(found)) }
+
   if @model is some(known) { return known }
   found = investigate(@names.size) catch _ { panic("the emulator doesn't follow the handbook") }
   model = Frozen.of(found)
