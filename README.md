@@ -46,6 +46,9 @@ there's no prompt, and tmp/mine.txt begins as tmp/friend.txt with just one unit 
       5 cycles
     > time 10 * mul r1 r1 r1   # each waits for the one before
       45 cycles
+    > hint div
+      div has a delay of 20, and can run on 1 unit.
+      It competes with: add
     > guess
       Wrong. Try: time mul; mul
       Your guess takes 10, and the machine takes 9.
@@ -64,6 +67,16 @@ A program is empty, or is steps with `;` between them. It has at most 1,000,000 
 
 A guess has just the machine's instructions, in any order. A wrong one gets a shortest program that
 shows it. One that fits gets `Right. No other layout fits.` only if the report would be settled.
+
+`hint NAME` tells you about one instruction, as far as any program could show it. A narrow machine
+can leave a doubt. At this one's width of 3, a hint says `3 or more units` for three or more, and
+can't tell whether `add` and `mul` share one:
+
+    > hint add
+      add has a delay of 1, and can run on 2 units.
+      It competes with: div
+      It may also compete with: mul
+
 A bad line is refused on standard error, and practice goes on, but then exits with 2. `--reveal`
 prints the true machine at the end of input.
 
@@ -81,8 +94,9 @@ The score needn't try every instruction. Each fresh program draws 2 to 8 of them
 about 700 instructions or more, some are likely to be in none.
 
 An invented machine takes a few milliseconds. One with an instruction for each of the 255 possible
-sets of units takes 10 to 20 seconds and 300 MB. In practice, only the first guess that fits waits
-for that. Whether a guess is wrong is found with the stopwatch too (src/guess.stet).
+sets of units takes 10 to 20 seconds and 300 MB. In practice, only a hint or a guess that fits waits
+for that, and only the first. Whether a guess is wrong is found with the stopwatch too
+(src/guess.stet).
 
 ## What's proved, and what's tested
 **Enforced by the compiler:** the investigator is given one number, the count of instructions, and
@@ -120,7 +134,12 @@ instructions' names, your input, your guess's file and that same stopwatch.
   keeps its width, start-up, delays and units. It's called wrong just if one of the programs that
   were tried took another time on it than on the stopwatch. That program has only bare names and
   nops, and comes with those two times. Writing them out is only tested. No investigation starts
-  unless a guess has passed.
+  unless a guess has passed, or a hint's name was accepted.
+- *Hints.* A hint changes nothing but the model that practice keeps, and times nothing once there is
+  one. A count's wording is true of any units that could have given that count, and is exact unless
+  they fill a width below 8. Each list has just the other instructions with one mark in a row of the
+  table of who competes, in order. "It competes with nothing" is said just if both lists are empty.
+  That a hint puts the right delay, count and lists together is only tested.
 
 **Checked on every run,** with a proof that the check isn't skipped:
 - Each delay agrees exactly with every chain that was timed for it.
@@ -144,5 +163,9 @@ instructions' names, your input, your guess's file and that same stopwatch.
   instructions, drawn from 13 that may wait for each other. For 6,000 pairs of up to ten
   instructions, and all layouts of two, it's compared with counting every group's units.
 - A guess that fits gets the report's verdict and count.
+- A hint is true of the machine, and only leaves in doubt what no program can show. For 100 invented
+  machines and 160 others, every instruction's hint is compared with the machine itself and with the
+  second search.
+- A hint changes no other answer: in mixed sessions, each line gets the answer that it would alone.
 - Machines that no program tells apart answer a guess alike, even if they list their instructions in
-  different orders.
+  different orders. They give the same hints too, apart from that order.
