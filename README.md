@@ -100,48 +100,52 @@ for that, and only the first. Whether a guess is wrong is found with the stopwat
 
 ## What's proved, and what's tested
 **Enforced by the compiler:** the investigator is given one number, the count of instructions, and
-can reach nothing but a stopwatch that returns total cycles. Neither it nor the scoring can call the
-code that invents a machine from the seed. Nor can practice, whose answers come from the
-instructions' names, your input, your guess's file and that same stopwatch.
+can reach nothing but a stopwatch that returns total cycles. Practice's answers come from the
+instructions' names, your input, a file and that same stopwatch. That the file is your guess, and
+not your friend's description, is only tested. Neither these nor the scoring can call the code that
+invents a machine from the seed.
 
-**Proved,** for runs that finish:
-- *Experiments.* Each one times just its recorded body, repeated, and keeps the cycles that the
-  stopwatch returned.
+**Proved,** for runs that finish. Two gaps are shared. What's proved of layouts, of who competes and
+of hints starts from the *unit counts*: how many units each instruction or group was measured to
+have. Reading those off the cycles is only tested. So is printing the results, except where the
+wording is named below.
+- *Experiments.* Each one times just the program that it records, and keeps the stopwatch's reading.
 - *Delays.* An instruction's chains hold only that instruction, each copy reading the result of the
   one before. The emulator takes one delay for each copy, plus the start-up, and the stopwatch
   returns that time unchanged. If a delay explains all the chains, that delay is found.
-- *Settled.* A layout is settled only if every layout that agrees with the unit counts is that one,
-  with its units renamed. This holds for any number of instructions. The proof starts from the
-  counts: reading those off the cycles is only tested.
-- *Doubts.* A doubt gives the number of layouts that the search found, up to 1,000, and none that
-  agrees with the counts is left out of it. It says "more than 1000" only if it found more. That
-  those found all fit, and are all different, is only tested.
-- *Who competes.* When a pair is searched and found to compete, or not to, no layout disagrees that
-  fits the counts and gives the two the numbers of units that were tried. Making the table from
-  those searches is only tested: it takes those numbers from one layout, tries "3 or more" units as
-  just 3, and reuses an answer for instructions that are alike. That each `?` is a real doubt is
-  only tested too.
-- *The score.* The model is finished before the 1,000 programs are timed, and each layout that's
-  shown (up to three) is scored, with the delays that it states. Each trial has the stopwatch's own
-  reading and each layout's time for that same program, and none is dropped. Its error is that of
-  its worst prediction. That it's still the sealed machine behind the stopwatch is only tested, and
-  so is adding up the score.
+- *Settled.* A layout is settled only if no other agrees with the unit counts, apart from renaming
+  its units. This holds for any number of instructions.
+- *Doubts.* A doubt's count misses no layout that agrees with the unit counts, and counting only
+  stops once more than 1,000 are found. That the layouts counted all fit, and are all different, is
+  only tested.
+- *Who competes.* If the search finds that two instructions compete, or that they don't, then every
+  layout agrees that fits the unit counts and gives the two the numbers of units that were tried.
+  The table as a whole is only tested, since it tries "3 or more" units as just 3, and reuses an
+  answer for instructions that are alike. That each `?` is a real doubt is only tested too.
+- *The score.* The model is finished before the 1,000 programs are timed, and none is dropped. Each
+  program's reading is compared with the time on every layout that's shown, using the stated delays,
+  and the worst miss is its error. Adding up the score is only tested, and so is that the readings
+  still come from the sealed machine.
 - *Descriptions.* No text can crash the parser.
 - *Your programs.* No text can crash their parser, and none that it accepts has over 1,000,000
-  instructions. `time` times just what was parsed, once, and states the stopwatch's reading. That
-  it's parsed as written is only tested.
+  instructions. `time` times just what was parsed, once, and its answer states the stopwatch's
+  reading. That it's parsed as written is only tested.
 - *Your guesses.* One that parses is refused just if its instructions aren't the machine's, and
-  keeps its width, start-up, delays and units. It's called wrong just if one of the programs that
-  were tried took another time on it than on the stopwatch. That program has only bare names and
-  nops, and comes with those two times. Writing them out is only tested. No investigation starts
-  unless a guess has passed, or a hint's name was accepted.
-- *Hints.* A hint changes nothing but the model that practice keeps, and times nothing once there is
-  one. A count's wording is true of any units that could have given that count, and is exact unless
-  they fill a width below 8. Each list has just the other instructions with one mark in a row of the
-  table of who competes, in order. "It competes with nothing" is said just if both lists are empty.
-  That a hint puts the right delay, count and lists together is only tested.
+  otherwise keeps its width, start-up, delays and units. It's called wrong just if a program that
+  was tried takes different times on it and on the machine, and the two times found are real. That
+  enough programs are tried to catch every wrong guess is only tested, and so is the choice between
+  `Right` and `Fits`.
+- *Hints.* That a whole hint is true is only tested, but three of its parts are proved:
+  - Its wording of a unit count, such as `2` or `3 or more`, is true, and is exact unless the units
+    fill a width below 8.
+  - Its lists of certain and possible rivals are picked from the table of who competes, in order,
+    with none added or left out.
+  - It says `It competes with nothing` just if both lists are empty.
+- *Waiting in practice.* No investigation starts until a guess has passed, or a hint's name is
+  accepted. A hint keeps the model that was found, and changes nothing else. Once there's a model,
+  hints time nothing.
 
-**Checked on every run,** with a proof that the check isn't skipped:
+**Checked on every investigation,** with a proof that it gives no model if a check fails:
 - Each delay agrees exactly with every chain that was timed for it.
 - Each layout that's shown reproduces the cycles of every experiment in the model.
 
