@@ -1,6 +1,7 @@
 #!/usr/bin/env python3
 # Runs the built program, $PROGRAM, on machines that a friend might build to be hard puzzles.
 import os
+import random
 import subprocess
 import sys
 from itertools import combinations
@@ -63,3 +64,52 @@ expect_answers(5, threes + every_set(4), "hint i013", [
     "It competes with: i0123 i0134 i0135 i0136 i0137",
     f"It may also compete with: {names(units for units in others if not threes[0] < units)}",
 ])
+
+
+# As many sets of `width - 2` units as a few tries can fit in, if each may be close to only
+# `max_close` others. Two are close if they don't fill the width together.
+def draw_crowd(rng, width, max_close):
+    def is_spread(sets):
+        return all(sum(len(one | other) < width for other in sets) <= 1 + max_close for one in sets)
+
+    def try_once():
+        candidates, crowd = every_set(width - 2), []
+        rng.shuffle(candidates)
+        for units in candidates:
+            if is_spread(crowd + [units]):
+                crowd.append(units)
+        return crowd
+
+    return max((try_once() for _ in range(30)), key=len)
+
+
+# A crowd that's full or nearly so, and sets of one more unit, with the lines in any order.
+def draw_puzzle(rng, width):
+    takes_fours = width == 6 and rng.random() < 0.3
+    crowd = fours if takes_fours else draw_crowd(rng, width, max_close=rng.choice([0, 1]))
+    crowd = rng.sample(crowd, len(crowd) - rng.choice([0, 0, 1, 2]))
+    larger = every_set(width - 1)
+    sets = crowd + rng.choice([
+        larger,
+        [units for units in larger if any(inner < units for inner in crowd)],
+        rng.sample(larger, rng.randrange(len(larger))),
+    ])
+    rng.shuffle(sets)
+    return sets
+
+
+def expect_true_table(report, sets):
+    rows = report.split("\nWho competes\n")[1].split("\n\n")[1].splitlines()[1:]
+    assert len(rows) == len(sets), rows
+    for one, row in zip(sets, rows):
+        others = [other for other in sets if other != one]
+        for other, symbol in zip(others, row.split()[1:]):
+            assert symbol in ("?", "X" if one & other else "."), (one, other, symbol)
+
+
+# Any machine of this kind gets its report in seconds. A hint or a guess waits for the same work.
+for seed, width in enumerate([3, 4, 7, 8] * 3 + [5, 6] * 20):
+    sets = draw_puzzle(random.Random(seed), width)
+    report = run(width, sets, "--seed 1")
+    assert "1000 of 1000 fresh" in report, names(sets)
+    expect_true_table(report, sets)
