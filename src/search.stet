@@ -20,6 +20,7 @@ pub spec fn Clue.fits(self, sets: [UnitSet]) -> Bool {
 
 pub type Puzzle {
   options: List<UnitSets>,     // for each opcode, the sets that the clues about it alone allow
+  sizes: List<Int>,            // for each opcode, the fewest units that those clues allow
   clues: List<Clue>,           // those about several opcodes
   clues_of: List<List<Size>>,  // for each opcode, the positions of those that name it
 }
@@ -106,6 +107,7 @@ pub fn Puzzle.new(opcode_count: Size, clues: [Clue]) -> Puzzle {
 
   var puzzle = Puzzle {
     options: List.filled(opcode_count, UnitSets.matching(set => set != 0)),
+    sizes: List.filled(opcode_count, 1),
     clues: [],
     clues_of: List.filled(opcode_count, List<Size>()),
   }
@@ -119,6 +121,7 @@ fn Puzzle.add(edit self, take clue: Clue) {
 
   if clue.group is [opcode] {
     @options[opcode] = @options[opcode].intersection(clue.allowed(0))
+    @sizes[opcode] = max(@sizes[opcode], clue.least)
     return
   }
 
@@ -228,23 +231,26 @@ fn Search.rewind(edit self, undo_size: Size) {
   }
 }
 
-// Returns the unplaced opcode with the fewest options for its weight.
+// Returns an unplaced opcode that has no choice left. If there's none, then of those with the
+// fewest units, it returns the one with the fewest options for its weight.
+//
+// Small sets go first because they decide which larger ones are left. In the other order, the
+// search can use up the room that small ones need, and not notice until it has tried every way to
+// arrange dozens of large ones.
 fn Search.most_constrained(self) -> Opcode? {
   claim if result is some(opcode) { @placed.get(opcode) == 0 } else { not @placed.has(0) }
 
-  var best: Opcode? = none, best_count = 1, best_weight = -1
+  var best: Opcode? = none, best_size = 0, best_count = 0, best_weight = 0
   for opcode, units in @placed {
-    invariant if best is some(at) {
-      @placed.get(at) == 0
-    } else {
-      best_count == 1 and best_weight == -1 and not @placed[..opcode].has(0)
-    }
+    invariant if best is some(at) { @placed.get(at) == 0 } else { not @placed[..opcode].has(0) }
 
     if units != 0 { continue }
     count = @options[opcode].count()
     if count <= 1 { return opcode }
-    if @weights[opcode] * best_count > best_weight * count {
-      (best, best_count, best_weight) = (opcode, count, @weights[opcode])
+    (size, weight) = (@puzzle.sizes[opcode], @weights[opcode])
+    is_tighter = weight * best_count > best_weight * count
+    if best is none or size < best_size or (size == best_size and is_tighter) {
+      (best, best_size, best_count, best_weight) = (opcode, size, count, weight)
     }
   }
 
