@@ -1,3 +1,4 @@
+import random
 import ./invention { invent }
 import ./reference { look_alikes, true_rivalry, unit_kinds }
 import ./samples { every_layout, machine_with, model_of, random_machine }
@@ -109,6 +110,22 @@ test "an invented machine's verdict and table agree with the reference" {
 test "a described machine's verdict and table agree with the reference" {
   seed = each(0..120)
   expect_agrees_with_reference(random_machine(seed, 5 + seed % 6))
+}
+
+test "so do those of a machine whose instructions are mostly one unit short of the width" {
+  set_time_limit(120s)
+  seed = each(0..120)
+  width = 2 + seed % 7
+  var rng = random.new(seed)
+
+  // With only a few units to draw from, sets often repeat, or lie inside each other.
+  all_units = List.filled_by(min(width + rng.below(3), max_units), unit => u8(1) << unit)
+  sets = List.filled_by(8, opcode => {
+    count = if opcode < 3 { max(width - rng.between(2, 3), 1) } else { width - 1 }
+    u8(rng.sample(all_units, count).sum())
+  })
+
+  expect_agrees_with_reference(machine_with(width, sets))
 }
 
 test "no mix could tell a layout that's shown from the true one" (seed: u32) {

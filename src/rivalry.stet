@@ -14,12 +14,15 @@ pub fn find_rivalries(puzzle: Puzzle, sample: Layout, width: Width) -> List<List
   // would.
   counts = sample.units.map(units => min(units.count_ones(), width))
 
-  // Such opcodes are interchangeable, and so are others that have the same units.
-  kinds = sample.units.map(units => if units.count_ones() >= width { u8(0) } else { units })
+  // One search answers for all the pairs of the same two kinds.
+  kinds = sample.units.map(units => kind_of(units, sample, width))
 
-  var known = Map<(UnitSet, UnitSet), Rivalry>()
+  var known = Map<(Kind, Kind), Rivalry>()
   List.filled_by(kinds.size, one => List.filled_by(kinds.size, other => {
-    if one == other { return Rivalry.compete }
+    // Below the width, a mix has shown that two have just the same units.
+    are_twins = counts[one] < width and sample.units[one] == sample.units[other]
+    if one == other or are_twins { return Rivalry.compete }
+
     key = (min(kinds[one], kinds[other]), max(kinds[one], kinds[other]))
     if known.get(key) is some(rivalry) { return rivalry }
 
@@ -28,6 +31,24 @@ pub fn find_rivalries(puzzle: Puzzle, sample: Layout, width: Width) -> List<List
     known[key] = rivalry
     rivalry
   }))
+}
+
+// What mixes can show of an opcode: its number of units, and which of them make a difference.
+// If two opcodes of one kind trade their units in a layout, each with its twins, it still fits.
+type Kind = (Int, UnitSet)
+
+fn kind_of(units: UnitSet, sample: Layout, width: Width) -> Kind {
+  count = units.count_ones()
+  if count >= width { return (width, 0) }
+  if count < width - 1 { return (count, units) }
+
+  // Any other unit would fill the width, so mixes only show which smaller sets lie inside this one.
+  var inside: UnitSet = 0
+  for other in sample.units {
+    if other != units and (other | units) == units { inside |= other }
+  }
+
+  (count, inside)
 }
 
 data Pair { one: Opcode, other: Opcode, one_count: Int, other_count: Int } where one != other
