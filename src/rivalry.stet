@@ -74,9 +74,10 @@ fn Pair.rivalry(self, puzzle: Puzzle, shares_in_sample: Bool) -> Rivalry {
     return if @can_share(puzzle, 0) { :in_doubt } else { :compete }
   }
 
-  for common in 1..=min(@one_count, @other_count) {
+  // Any overlap will do. Among crowded sets a small one may be impossible, which is slow to show.
+  for common in reverse 1..min(@one_count, @other_count) + 1 {
     invariant every sets: List<UnitSet> {
-      if @is_in(puzzle, sets) { not (1 <= (sets[@one] & sets[@other]).count_ones() < common) }
+      if @is_in(puzzle, sets) { (sets[@one] & sets[@other]).count_ones() < common }
     }
 
     if @can_share(puzzle, common) { return :in_doubt }
