@@ -416,6 +416,31 @@ test "a bad guess is refused with the reason" with scenarios {
   })
 }
 
+test "a description or a guess is refused if `cycles` would name a unit" with scenarios {
+  with_tool(() => {
+    reason = "`cycle` and `cycles` can't name a unit; give the delay as just a number"
+    expect practice_on("width 4\nadd 1 a\nmul 4 cycles b\ndiv 20 cycles c\n", "hint mul\n")
+      == refusal("line 3: {reason}")
+
+    write_file("machine", "width 4\nStartup 5 Cycles\nadd 1 a\n")
+    expect run_command("machine") == refusal("line 2: {reason}")
+    expect refusal_of_guess(friend.replace("4 b c", "4 b CYCLE"))
+      == "in the guess, line 4: {reason}"
+  })
+}
+
+test "an instruction may be named `cycles`, and a unit `cycles2`" with scenarios {
+  with_tool(() => {
+    described = "width 4\ncycles 1 cycles2  # 1 cycle\ncycle 4 cycles2 b\n"
+    expect answers_on(described, described, "guess\ntime cycles; cycle\nhint cycle") == [
+      "Right. No other layout fits.",
+      "4 cycles",
+      "cycle has a delay of 4, and can run on 2 units.",
+      "It competes with: cycles",
+    ]
+  })
+}
+
 test "--guess without --practice is refused at once" with scenarios {
   with_tool(() => {
     write_file("mine.txt", friend)
