@@ -38,6 +38,10 @@ type Draft {
   timings: Map<Text, Timing> = Map(),
   unit_names: List<Text> = [],
 }
+  // A word that only says what a delay is counted in never becomes a unit.
+  claim every name in @unit_names {
+    not name.equals_no_case_ascii("cycle") and not name.equals_no_case_ascii("cycles")
+  }
 
 pub fn parse(text: Str) -> Description {
   claim never panics

@@ -65,6 +65,41 @@ test "a mistake is refused, with its line" {
   expect mistake_in("width 1") == (none, :no_instructions)
 }
 
+fn with_capitals(word: Str, capitals: u8) -> Text {
+  var spelled = ""
+  for at in 0..word.size {
+    letter = word[at..at + 1]
+    spelled.add(if ((capitals >> at) & 1) == 1 { letter.upper_ascii() } else { letter })
+  }
+
+  spelled
+}
+
+test "`cycles` after any delay is refused, and anywhere else changes no machine" (
+  seed: u32,
+  capitals: u8,
+) {
+  word = with_capitals(each("cycle", "cycles"), capitals)
+  names = List.filled_by(6, opcode => "op{opcode}")
+  text = Description { names, machine: random_machine(seed, 6) }.format()
+  for index in 2..8 {
+    words = text.lines()[index].words().list()
+    for at in 2..=words.size {
+      var lines = text.lines().map(line => "{line}")
+      lines[index] = "{words[..at].join(" ")} {word} {words[at..].join(" ")}"
+      (line_number, problem) = mistake_in(lines.join("\n")) else panic("it was taken as a unit")
+      expect line_number == index + 1 and problem.message.contains("cycles")
+    }
+  }
+
+  machine = parse(text).machine
+  expect parse(text.replace("op0", word)).machine == machine
+  expect parse(text.replace("\n", " # 1 {word}\n")).machine == machine
+  for longer in ["{word}2", "{word}ss", "{word}.", "bi{word}", word[1..]] {
+    expect parse(text.replace("u0", longer)).machine == machine
+  }
+}
+
 test "an instruction after a lone CR isn't taken for units, or for a comment" {
   expect mistake_in("width 2\nadd 1 a\rmul 2 b\n") == (2, :bad_line_ending)
   expect mistake_in("width 2\nadd 1 a # fast\rmul 2 b\n") == (2, :bad_line_ending)
