@@ -35,8 +35,8 @@
   which needn't include the true one. The table of who competes covers all of them, counted or not.
 - Under a doubt, a fresh program is only predicted exactly if every layout shown gets it right.
 - In a description, `width`, `startup` and `nop` can't name an instruction. Names are ASCII letters,
-  digits, `_`, `-` and `.`, and their case matters. Nothing may be given twice. Any such word can
-  name a unit or an instruction, so `Startup 5 cycles` is an instruction.
+  digits, `_`, `-` and `.`, and their case matters. Nothing may be given twice. Any other such
+  word can name an instruction, so `Startup 5 a` is one.
 - A description's lines end with LF or CR LF. It's refused if any other line break, such as a lone
   CR, a form feed or U+2028, comes between two pieces of text, even in a comment.
 - The friend's names for units are never printed, even by `--reveal`. It numbers them as the model

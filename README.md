@@ -20,6 +20,11 @@ it showed, then the inferred model, and then how well that predicts 1,000 fresh 
     END
     tmp/sealed tmp/friend.txt
 
+**Every word after the delay is taken as a unit,** up to a `#`. So `mul 4 ticks b` has two units,
+one of them named `ticks`. The exceptions are `cycle` and `cycles`, in any mix of capitals. They
+can't name a unit, and a description or a guess that tries is refused. An instruction may have
+either name.
+
 A machine has at most 8 units, and a delay or a start-up is at most 1,000,000,000 cycles. A bad
 description is refused with the reason, and exit code 2. The report on this one includes:
 
@@ -126,7 +131,8 @@ wording is named below.
   program's reading is compared with the time on every layout that's shown, using the stated delays,
   and the worst miss is its error. Adding up the score is only tested, and so is that the readings
   still come from the sealed machine.
-- *Descriptions.* No text can crash the parser.
+- *Descriptions.* No text can crash the parser, and it never takes `cycle` or `cycles`, in any
+  capitals, as a unit. That it refuses the line, and doesn't just skip the word, is only tested.
 - *Your programs.* No text can crash their parser, and none that it accepts has over 1,000,000
   instructions. `time` times just what was parsed, once, and its answer states the stopwatch's
   reading. That it's parsed as written is only tested.

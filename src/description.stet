@@ -20,6 +20,7 @@ pub table Problem   | message: Text {
   given_twice       | "an earlier line already gave this"
   nop_is_built_in   | "nop is built in, and can't be described"
   no_units          | "an instruction needs at least one unit"
+  cycles_as_unit    | "`cycle` and `cycles` can't name a unit; give the delay as just a number"
   unit_listed_twice | "a unit is listed twice"
   too_many_units    | "a machine has at most {max_units} units"
   no_width          | "there is no `width` line"
@@ -102,6 +103,10 @@ fn Draft.units_named(edit self, names: [Str]) -> UnitSet {
   var units: UnitSet = 0
   for name in names {
     if not is_name(name) { fail Problem.bad_name }
+    if name.equals_no_case_ascii("cycle") or name.equals_no_case_ascii("cycles") {
+      fail Problem.cycles_as_unit
+    }
+
     unit = @unit_names.find(name) else @unit_names.size
     if unit >= max_units { fail Problem.too_many_units }
     if has_unit(units, unit) { fail Problem.unit_listed_twice }
