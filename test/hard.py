@@ -87,7 +87,7 @@ def draw_crowd(rng, width, max_close):
 def draw_puzzle(rng, width):
     takes_fours = width == 6 and rng.random() < 0.3
     crowd = fours if takes_fours else draw_crowd(rng, width, max_close=rng.choice([0, 1]))
-    crowd = rng.sample(crowd, len(crowd) - rng.choice([0, 0, 1, 2]))
+    crowd = rng.sample(crowd, max(len(crowd) - rng.choice([0, 0, 1, 2]), 1))
     larger = every_set(width - 1)
     sets = crowd + rng.choice([
         larger,
