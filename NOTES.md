@@ -1,10 +1,7 @@
 # Notes
 
 ## Open questions
-- Should a hint tell what no program can show? The ticket asks for an instruction's number of units
-  and for all that share one with it, but a narrow machine can hide both, and rule 9 forbids giving
-  them away. Rule 9 is kept, so there a hint states the doubt (see below). Exact hints would need an
-  exception to it, as `--reveal` has.
+None.
 
 ## Rules that must always hold
 1. The investigator learns nothing about my machine except total cycle counts.
@@ -43,8 +40,8 @@
   does, so a layout that's shown reads the same as the revealed one just if it's the true one.
 - Practice answers each line before it reads the next. Only a hint or a guess that fits waits for an
   investigation, and only the first of those.
-- A hint says what the report would. An instruction with enough units to fill a width of 3 `can run
-  on 3 or more units`, and likewise for any width below 8.
+- A hint says what the report would, and has no exception from rule 9. An instruction with enough
+  units to fill a width of 3 `can run on 3 or more units`, and likewise for any width below 8.
 - Instructions that share a unit with a hint's in only some of the layouts that fit get a line of
   their own, `It may also compete with: mul`. If none is certain, the second line is `It may compete
   with: mul`. `It competes with nothing.` is only said where that's certain.

@@ -522,6 +522,29 @@ test "a hint doesn't settle what a narrow machine hides" with scenarios {
   })
 }
 
+test "a hint under a doubt says what's certain, and then what may be" with scenarios {
+  with_tool(() => {
+    expect practice_on(friend, "hint mul\nhint div\n") == answered("""
+      {opening}mul has a delay of 4, and can run on 2 units.
+      It may compete with: add
+      div has a delay of 20, and can run on 1 unit.
+      It competes with: add
+
+      """)
+
+    expect run_command("--seed 3 --practice", "hint add\nhint mul\n") == answered("""
+      Practice on an invented machine, with seed 3.
+      Instructions: add xor shift mul div load fadd fmul
+      add has a delay of 2, and can run on 3 or more units.
+      It may compete with: xor shift mul div load fadd fmul
+      mul has a delay of 9, and can run on 1 unit.
+      It competes with: xor div fmul
+      It may also compete with: add
+
+      """)
+  })
+}
+
 test "a hint without just one of the machine's instructions is a bad line" with scenarios {
   with_tool(() => {
     outcome =
