@@ -103,6 +103,15 @@ sets of units takes 10 to 20 seconds and 300 MB. In practice, only a hint or a g
 for that, and only the first. Whether a guess is wrong is found with the stopwatch too
 (src/guess.stet).
 
+There's no limit on the number of instructions, but a report's size and memory grow with its square:
+5,000 instructions took 2 GB.
+
+A hard puzzle of 60 to 80 instructions, such as test/hard.py builds, usually takes under half a
+second. The slowest kind that's known has width 6, and 13 or 14 different sets of four units, of
+which hardly any two share more than two. It takes about 2 seconds with 70 instructions, and **it
+stays slow if many instructions repeat those sets.** With each line repeated under other names, one
+took 4 seconds for 280 instructions, 25 seconds for 980, and 2 minutes for 1,960.
+
 ## What's proved, and what's tested
 **Enforced by the compiler:** the investigator is given one number, the count of instructions, and
 can reach nothing but a stopwatch that returns total cycles. Practice's answers come from the
@@ -125,8 +134,9 @@ wording is named below.
   only tested.
 - *Who competes.* If the search finds that two instructions compete, or that they don't, then every
   layout agrees that fits the unit counts and gives the two the numbers of units that were tried.
-  The table as a whole is only tested, since it tries "3 or more" units as just 3, and reuses an
-  answer for instructions that are alike. That each `?` is a real doubt is only tested too.
+  The table as a whole is only tested. It tries "3 or more" units as just 3, needs no search for two
+  that were measured to have the same units, and reuses an answer for instructions that no mix tells
+  apart. That each `?` is a real doubt is only tested too.
 - *The score.* The model is finished before the 1,000 programs are timed, and none is dropped. Each
   program's reading is compared with the time on every layout that's shown, using the stated delays,
   and the worst miss is its error. Adding up the score is only tested, and so is that the readings
@@ -156,12 +166,12 @@ wording is named below.
 - Each layout that's shown reproduces the cycles of every experiment in the model.
 
 **Only tested,** besides what's named above:
-- A run finishes, and those two checks pass.
+- A run finishes, and those two checks pass. For 55 hard puzzles, it finishes within 20 seconds.
 - The emulator agrees with a plain one that goes a cycle at a time.
 - The true start-up, width and unit counts are found, and the model keeps every reading.
 - The verdict, the number of layouts and the table of who competes are right, and no further mix
   could settle a doubt. For three and four instructions, they're compared with trying every layout.
-  For 200 invented machines, and 120 others of five to ten instructions, they're compared with a
+  For 200 invented machines, and 240 others of five to ten instructions, they're compared with a
   second search (src/reference.tests). For 30, the test is only that a settled layout and the table
   are true of the real machine.
 - The fresh programs differ from each other and from the experiments, don't depend on the model, and
