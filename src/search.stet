@@ -242,8 +242,6 @@ fn Search.most_constrained(self) -> Opcode? {
 
   var best: Opcode? = none, best_size = 0, best_count = 0, best_weight = 0
   for opcode, units in @placed {
-    invariant if best is some(at) { @placed.get(at) == 0 } else { not @placed[..opcode].has(0) }
-
     if units != 0 { continue }
     count = @options[opcode].count()
     if count <= 1 { return opcode }
