@@ -1,8 +1,5 @@
 # Notes
 
-## Open questions
-None.
-
 ## Rules that must always hold
 1. The investigator learns nothing about my machine except total cycle counts.
 2. Every delay that it states agrees exactly with every chain that it measured.
@@ -21,35 +18,38 @@ None.
 12. Asking for a hint changes no other answer.
 
 ## Other rules
+### Machines and reports
 - Every machine starts 1 to 8 instructions a cycle, in order, on at most 8 units, all pipelined. An
   instruction may have a choice of units.
-- Layouts that differ only in the names or order of their units are one layout.
 - Instructions start together if there's any way to give each a unit of its own. An earlier one
   never takes a unit that a later one needs, if it has another to go to.
-- A unit that no instruction can use isn't part of a layout.
 - Two instructions "compete" if any unit can run both, even if each has others to go to.
+- Layouts that differ only in the names or order of their units are one layout, and a unit that no
+  instruction can use isn't part of it.
 - A doubt is a result, so it exits with 0. It counts up to 1,000 layouts and shows up to three,
   which needn't include the true one. The table of who competes covers all of them, counted or not.
 - Under a doubt, a fresh program is only predicted exactly if every layout shown gets it right.
-- In a description, `width`, `startup` and `nop` can't name an instruction. Names are ASCII letters,
-  digits, `_`, `-` and `.`, and their case matters. Nothing may be given twice. Any other such
-  word can name an instruction, so `Startup 5 a` is one.
-- A description's lines end with LF or CR LF. It's refused if any other line break, such as a lone
-  CR, a form feed or U+2028, comes between two pieces of text, even in a comment.
 - The friend's names for units are never printed, even by `--reveal`. It numbers them as the model
   does, so a layout that's shown reads the same as the revealed one just if it's the true one.
-- Practice answers each line before it reads the next. Only a hint or a guess that fits waits for an
-  investigation, and only the first of those.
-- A hint says what the report would, and has no exception from rule 9. An instruction with enough
-  units to fill a width of 3 `can run on 3 or more units`, and likewise for any width below 8.
+
+### Descriptions and typed lines
+- In a description, names are ASCII letters, digits, `_`, `-` and `.`, and their case matters.
+  `width`, `startup` and `nop` can't name an instruction. Nothing may be given twice.
+- Descriptions and practice have the same comments, blank lines and line ends. A line ends with LF
+  or CR LF. It's refused whole, and counts as one line, if any other line break, such as a lone CR,
+  a form feed or U+2028, comes between two pieces of text, even in a comment. A form feed or a lone
+  CR at a line's very start or end is accepted.
+- In a program, a word before `*` is a count, in plain digits, and so `7 * 7` repeats an instruction
+  named `7`. Registers have no leading zeros. Brackets and repeats may nest to any depth.
+
+### Practice
+- Practice answers each line before it reads the next. A line that isn't UTF-8 is refused whole.
+- If standard input can't be read, practice stops with exit code 2, and reveals nothing.
+- A hint says what the report would. An instruction with enough units to fill a width of 3 `can run
+  on 3 or more units`, and likewise for any width below 8.
 - Instructions that share a unit with a hint's in only some of the layouts that fit get a line of
   their own, `It may also compete with: mul`. If none is certain, the second line is `It may compete
   with: mul`. `It competes with nothing.` is only said where that's certain.
-- Comments, blank lines and line ends in practice are as in a description. A line with another kind
-  of line break in it, or one that isn't UTF-8, is refused whole, and counts as one line.
-- In a program, a word before `*` is a count, in plain digits, and so `7 * 7` repeats an instruction
-  named `7`. Registers have no leading zeros. Brackets and repeats may nest to any depth.
 - If several shortest programs tell a guess from the machine, the one shown doesn't depend on the
   order of either description's lines, or on their names for units.
 - A guess with several missing or unknown instructions is refused with one name of each kind.
-- If standard input can't be read, practice stops with exit code 2, and reveals nothing.
