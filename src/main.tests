@@ -1,18 +1,14 @@
 // These tests run the real main on a simulated computer.
 import server/scenarios { CommandResult, becomes_true, run_command, start_command, write_file }
+import ./end_to_end/tool {
+  answered, answers_on, friend, opening, practice_on, refusal, refusal_of_guess, report_on,
+}
 import ./handbook { Instruction }
 import ./machine { Machine }
 import ./reference { look_alikes, true_rivalry, unit_kinds }
 import ./samples { machine_with, model_of, random_machine }
 
-fn with_tool(scene: fn()) { scenarios.run(main, autostart: false, scene) }
-
-fn report_on(described: Str, seed: Int = 1) -> Text {
-  write_file("machine", described)
-  outcome = run_command("machine --seed {seed}")
-  expect outcome.exit_code == 0 and outcome.stderr == ""
-  outcome.stdout
-}
+pub fn with_tool(scene: fn()) { scenarios.run(main, autostart: false, scene) }
 
 test "a friend's machine is worked out, and its units' names stay secret" with scenarios {
   with_tool(() => {
@@ -174,10 +170,6 @@ test "the printed score comes from the sealed machine, and not from the model" {
   }
 }
 
-fn refusal(message: Str) -> CommandResult {
-  CommandResult { exit_code: 2, stderr: "sealed: {message}\n" }
-}
-
 test "bad input is refused with the reason" with scenarios {
   with_tool(() => {
     write_file("empty", "")
@@ -188,16 +180,6 @@ test "bad input is refused with the reason" with scenarios {
     expect run_command("--seed -1").exit_code == 2
   })
 }
-
-const friend = "width 3\nstartup 5\nadd 1 a b\nmul 4 b c\ndiv 20 a\n"
-const opening = "Practice on a described machine.\nInstructions: add mul div\n"
-
-fn practice_on(described: Str, input: [u8], options: Str = "") -> CommandResult {
-  write_file("friend.txt", described)
-  run_command("friend.txt --practice {options}", input)
-}
-
-fn answered(stdout: Str) -> CommandResult { CommandResult { exit_code: 0, stdout } }
 
 test "practice times each program on an idle machine" with scenarios {
   with_tool(() => {
@@ -288,14 +270,6 @@ test "--reveal adds to practice what it adds to a report, even after a bad line"
     expect run_command("{machine} --practice --reveal", "time add\nrun")
       == CommandResult { ..plain, stdout: plain.stdout + added }
   })
-}
-
-// What's printed after the opening.
-fn answers_on(described: Str, guessed: Str, input: Str = "guess", options: Str = "") -> List<Text> {
-  write_file("mine.txt", guessed)
-  outcome = practice_on(described, input, "--guess mine.txt {options}")
-  expect outcome.exit_code == 0 and outcome.stderr == ""
-  outcome.stdout.lines()[2..].map(line => "{line}")
 }
 
 test "a wrong guess gets a shortest program that shows it" with scenarios {
@@ -390,15 +364,6 @@ test "each line is answered before the next, and the guess is read afresh" with 
     tool.close_input()
     expect tool.wait_for_exit(1s) == 2
   })
-}
-
-fn refusal_of_guess(guessed: [u8], command: Str = "guess") -> Text {
-  write_file("mine.txt", guessed)
-  outcome = practice_on(friend, "\n{command}\ntime", "--guess mine.txt")
-  expect outcome.exit_code == 2 and outcome.stdout == opening + "5 cycles\n"
-  (prefix, some(reason)) = outcome.stderr.cut_text("line 2: ") else panic("no line is named")
-  expect prefix == "sealed: "
-  reason.trim_suffix("\n")
 }
 
 test "a bad guess is refused with the reason" with scenarios {
