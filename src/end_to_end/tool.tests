@@ -26,7 +26,12 @@ pub fn practice_on(described: Str, input: [u8], options: Str = "") -> CommandRes
 }
 
 // What's printed after the opening.
-pub fn answers_on(described: Str, guessed: Str, input: Str = "guess", options: Str = "") -> List<Text> {
+pub fn answers_on(
+  described: Str,
+  guessed: Str,
+  input: Str = "guess",
+  options: Str = "",
+) -> List<Text> {
   write_file("mine.txt", guessed)
   outcome = practice_on(described, input, "--guess mine.txt {options}")
   expect outcome.exit_code == 0 and outcome.stderr == ""
