@@ -50,7 +50,7 @@ test "a hint's instruction may be named like a command or a count" with scenario
   })
 }
 
-test "hints on an invented machine" with scenarios {
+test "an invented machine has hints too, whether it's settled or in doubt" with scenarios {
   with_tool(() => {
     expect run_command("--seed 5 --practice", "hint xor\nhint fmul\n") == answered("""
       Practice on an invented machine, with seed 5.
@@ -59,29 +59,6 @@ test "hints on an invented machine" with scenarios {
       It competes with: add shift div load fadd
       fmul has a delay of 9, and can run on 1 unit.
       It competes with: add mul
-
-      """)
-  })
-}
-
-test "a hint doesn't settle what a narrow machine hides" with scenarios {
-  with_tool(() => {
-    expect practice_on(friend.replace("4 b c", each("4 b c", "4 c d")), "hint add") == answered("""
-      {opening}add has a delay of 1, and can run on 2 units.
-      It competes with: div
-      It may also compete with: mul
-
-      """)
-  })
-}
-
-test "a hint under a doubt says what's certain, and then what may be" with scenarios {
-  with_tool(() => {
-    expect practice_on(friend, "hint mul\nhint div\n") == answered("""
-      {opening}mul has a delay of 4, and can run on 2 units.
-      It may compete with: add
-      div has a delay of 20, and can run on 1 unit.
-      It competes with: add
 
       """)
 
@@ -93,6 +70,23 @@ test "a hint under a doubt says what's certain, and then what may be" with scena
       mul has a delay of 9, and can run on 1 unit.
       It competes with: xor div fmul
       It may also compete with: add
+
+      """)
+  })
+}
+
+test "a hint under a doubt says what's certain, and then what may be" with scenarios {
+  with_tool(() => {
+    // `mul` shares a unit with `add` in just one of these, and no program tells them apart.
+    described = friend.replace("4 b c", each("4 b c", "4 c d"))
+    expect practice_on(described, "hint add\nhint mul\nhint div\n") == answered("""
+      {opening}add has a delay of 1, and can run on 2 units.
+      It competes with: div
+      It may also compete with: mul
+      mul has a delay of 4, and can run on 2 units.
+      It may compete with: add
+      div has a delay of 20, and can run on 1 unit.
+      It competes with: add
 
       """)
   })
