@@ -43,7 +43,7 @@ test "a negative seed is refused" with scenarios {
 
 test "--guess without --practice is refused at once" with scenarios {
   with_tool(() => {
-    write_file("mine.txt", friend)
+    write_file("mine.txt", each(friend, "width 2\nadd 1 a\n"))
     outcome = run_command("--seed 7 --guess mine.txt")
     expect outcome.exit_code == 2 and outcome.stdout == ""
     expect outcome.stderr.contains("--guess needs --practice")

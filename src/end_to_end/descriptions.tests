@@ -14,6 +14,13 @@ test "a missing or bad description is refused with the reason" with scenarios {
   })
 }
 
+test "a ninth unit is refused, and nothing is revealed" with scenarios {
+  with_tool(() => {
+    write_file("friend.txt", "width 8\nadd 1 a b c d e f g h\n\nmul 4 a i\n")
+    expect run_command("friend.txt --reveal") == refusal("line 4: a machine has at most 8 units")
+  })
+}
+
 test "a description or a guess is refused if `cycles` would name a unit" with scenarios {
   with_tool(() => {
     reason = "`cycle` and `cycles` can't name a unit; give the delay as just a number"

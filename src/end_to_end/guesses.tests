@@ -1,7 +1,7 @@
 // `guess`, in practice.
-import server/scenarios { becomes_true, run_command, start_command, write_file }
+import server/scenarios { CommandResult, becomes_true, run_command, start_command, write_file }
 import /src/main { with_tool }
-import ./tool { answered, answers_on, friend, opening, refusal_of_guess }
+import ./tool { answered, answers_on, friend, opening, practice_on, refusal, refusal_of_guess }
 
 test "a wrong guess gets a shortest program that shows it" with scenarios {
   with_tool(() => {
@@ -109,5 +109,17 @@ test "a bad guess is refused with the reason" with scenarios {
       == "the guess lacks the instruction `div`, and the machine has no instruction `dvi`"
     expect refusal_of_guess(friend, "guess mine.txt")
       == "expected `time PROGRAM`, `guess` or `hint NAME`"
+  })
+}
+
+test "a guess with several wrong names is refused with one of each kind" with scenarios {
+  with_tool(() => {
+    write_file("mine.txt", "width 2\nadd 1 a\nmult 4 a\ndvi 20 b\n")
+    described = "width 2\nmul 4 a\nadd 1 a\ndiv 20 b\n"
+    reason = "the guess lacks the instruction `div`, and the machine has no instruction `dvi`"
+    expect practice_on(described, "guess\ntime mul; add\n", "--guess mine.txt") == CommandResult {
+      ..refusal("line 1: {reason}"),
+      stdout: "Practice on a described machine.\nInstructions: mul add div\n4 cycles\n",
+    }
   })
 }

@@ -92,6 +92,52 @@ test "a hint under a doubt says what's certain, and then what may be" with scena
   })
 }
 
+test "instructions with the same units compete for certain, even under a doubt" with scenarios {
+  with_tool(() => {
+    described = "width 3\nadd 1 a b\nsub 1 a b\nxor 1 a c\nload 3 d e\ndiv 20 a\n"
+    input = "hint add\nhint sub\nhint xor\nhint load\nhint div\n"
+    expect practice_on(described, input) == answered("""
+      Practice on a described machine.
+      Instructions: add sub xor load div
+      add has a delay of 1, and can run on 2 units.
+      It competes with: sub xor div
+      It may also compete with: load
+      sub has a delay of 1, and can run on 2 units.
+      It competes with: add xor div
+      It may also compete with: load
+      xor has a delay of 1, and can run on 2 units.
+      It competes with: add sub div
+      It may also compete with: load
+      load has a delay of 3, and can run on 2 units.
+      It may compete with: add sub xor
+      div has a delay of 20, and can run on 1 unit.
+      It competes with: add sub xor
+
+      """)
+  })
+}
+
+test "two instructions that fill the width compete if there's no room for them apart"
+    with scenarios {
+  with_tool(() => {
+    described = "width 5\nadd 1 a b c d e f\nxor 1 d e f g h\ndiv 20 a\n"
+    input = "hint add\nhint xor\nhint div\n"
+    expect practice_on(described, input) == answered("""
+      Practice on a described machine.
+      Instructions: add xor div
+      add has a delay of 1, and can run on 5 or more units.
+      It competes with: xor
+      It may also compete with: div
+      xor has a delay of 1, and can run on 5 or more units.
+      It competes with: add
+      It may also compete with: div
+      div has a delay of 20, and can run on 1 unit.
+      It may compete with: add xor
+
+      """)
+  })
+}
+
 test "a guess gets the same answer after a hint" with scenarios {
   with_tool(() => {
     write_file("mine.txt", wide_friend.replace("4 b c", "4 b"))

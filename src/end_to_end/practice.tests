@@ -1,7 +1,7 @@
 // A practice session: its opening, `time`, bad lines and its end.
 import server/scenarios { CommandResult, run_command, write_file }
 import /src/main { with_tool }
-import ./tool { answered, friend, opening, practice_on }
+import ./tool { answered, friend, opening, practice_on, refusal }
 
 test "practice shows an invented machine's seed, and no other" with scenarios {
   with_tool(() => {
@@ -78,6 +78,25 @@ test "practice has a description's comments, blank lines and line ends" with sce
       "sealed: line 5: a line must end with LF or CR LF, and no other kind of line break",
       "sealed: line 6: the line isn't UTF-8",
     ]
+  })
+}
+
+test "a form feed or a lone CR is accepted at a line's very start or end" with scenarios {
+  with_tool(() => {
+    described = "\u{feff}# mine\r\nwidth 2\r\n\r\nStartup 5 a\r\n\u{c}add 3 a # slow\u{c}\r\n"
+    input = "\u{c}time add\r\ntime Startup\u{c}\n\rtime add; add\ntime add\r; add\ntime\r\n"
+    expect practice_on(described, input) == CommandResult {
+      ..refusal("line 4: a line must end with LF or CR LF, and no other kind of line break"),
+      stdout: """
+        Practice on a described machine.
+        Instructions: Startup add
+        3 cycles
+        5 cycles
+        4 cycles
+        0 cycles
+
+        """,
+    }
   })
 }
 
