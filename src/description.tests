@@ -1,6 +1,6 @@
 import random
 import ./reference { unit_kinds }
-import ./samples { random_machine }
+import ./samples { numbered_names, random_machine, unit_sets }
 
 test "a description is read as written, and can be written back" {
   described = parse("\u{feff}# Mine\r\nmul 3 big  # slow\r\n\r\nwidth 2\r\n\tadd  1 small big")
@@ -37,8 +37,7 @@ test "any machine is read as written, however its lines are laid out" (seed: u32
   expect described.names == names
   expect found.width == machine.width and found.startup == machine.startup
   expect found.timings.map(timing => timing.delay) == machine.timings.map(timing => timing.delay)
-  expect unit_kinds(found.timings.map(timing => timing.units))
-    == unit_kinds(machine.timings.map(timing => timing.units))
+  expect unit_kinds(unit_sets(found)) == unit_kinds(unit_sets(machine))
 }
 
 test "the largest numbers are accepted" {
@@ -80,8 +79,9 @@ test "`cycles` after any delay is refused, and anywhere else changes no machine"
   capitals: u8,
 ) {
   word = with_capitals(each("cycle", "cycles"), capitals)
-  names = List.filled_by(6, opcode => "op{opcode}")
-  text = Description { names, machine: random_machine(seed, 6) }.format()
+  drawn = random_machine(seed, 6)
+  names = numbered_names(drawn)
+  text = Description { names, machine: drawn }.format()
   for index in 2..8 {
     words = text.lines()[index].words().list()
     for at in 2..=words.size {
@@ -93,7 +93,7 @@ test "`cycles` after any delay is refused, and anywhere else changes no machine"
   }
 
   machine = parse(text).machine
-  expect parse(text.replace("op0", word)).machine == machine
+  expect parse(text.replace(names[0], word)).machine == machine
   expect parse(text.replace("\n", " # 1 {word}\n")).machine == machine
   for longer in ["{word}2", "{word}ss", "{word}.", "bi{word}", word[1..]] {
     expect parse(text.replace("u0", longer)).machine == machine

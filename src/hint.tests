@@ -1,14 +1,10 @@
 import ./invention { invent }
 import ./machine { Machine }
 import ./reference { true_rivalry }
-import ./samples { machine_with, model_of, random_machine }
-
-fn names_for(machine: Machine) -> List<Text> {
-  List.filled_by(machine.timings.size, opcode => "op{opcode}")
-}
+import ./samples { machine_with, model_of, numbered_names, random_machine, unit_sets }
 
 fn first_hint(machine: Machine) -> List<Text> {
-  format_hint(model_of(machine), 0, names_for(machine)).lines().map(line => "{line}")
+  format_hint(model_of(machine), 0, numbered_names(machine)).lines().map(line => "{line}")
 }
 
 test "a count that the width hides is given as the least that it could be" {
@@ -41,8 +37,8 @@ fn listed(lines: [Str], opening: Str) -> List<Text> {
 
 // Reads each hint as a user would, and compares it with the machine's insides.
 fn expect_true_hints(machine: Machine) {
-  (model, names) = (model_of(machine), names_for(machine))
-  truth = machine.timings.map(timing => timing.units)
+  (model, names) = (model_of(machine), numbered_names(machine))
+  truth = unit_sets(machine)
   for opcode, timing in machine.timings {
     lines = format_hint(model, opcode, names).lines()
     count = timing.units.count_ones()
@@ -52,7 +48,7 @@ fn expect_true_hints(machine: Machine) {
       count.with_noun("unit", "units")
     }
 
-    expect lines[0] == "op{opcode} has a delay of {timing.delay}, and can run on {units}."
+    expect lines[0] == "{names[opcode]} has a delay of {timing.delay}, and can run on {units}."
 
     certain = listed(lines, "It competes with:")
     possible = listed(lines, "It may compete with:") + listed(lines, "It may also compete with:")

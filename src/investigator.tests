@@ -1,7 +1,7 @@
 import random
 import ./invention { invent }
 import ./reference { look_alikes, true_rivalry, unit_kinds }
-import ./samples { every_layout, machine_with, model_of, random_machine }
+import ./samples { every_layout, machine_with, model_of, random_machine, unit_sets }
 import ./units { UnitSet }
 import ./verdict { Doubt }
 
@@ -73,7 +73,7 @@ test "the layouts left in doubt are just those that no mix could tell apart" {
   layouts = every_layout(4)
   for seed in 0..60 {
     machine = random_machine(seed, 4)
-    truth = machine.timings.map(timing => timing.units)
+    truth = unit_sets(machine)
     fitting = layouts.filter(sets => look_alike(sets, truth, machine.width))
     expect_conclusions(model_of(machine), fitting)
     expect look_alikes(truth, machine.width, 1001).size == min(fitting.size, 1001)
@@ -82,7 +82,7 @@ test "the layouts left in doubt are just those that no mix could tell apart" {
 
 fn expect_agrees_with_reference(machine: Machine) {
   model = model_of(machine)
-  truth = machine.timings.map(timing => timing.units)
+  truth = unit_sets(machine)
   fitting = look_alikes(truth, machine.width, 1001)
   match model.verdict {
     :settled(_) => expect fitting.size == 1
@@ -131,7 +131,7 @@ test "so do those of a machine whose instructions are mostly one unit short of t
 test "no mix could tell a layout that's shown from the true one" (seed: u32) {
   machine = random_machine(seed, 9)
   for layout in model_of(machine).verdict.layouts() {
-    expect look_alike(layout.units, machine.timings.map(timing => timing.units), machine.width)
+    expect look_alike(layout.units, unit_sets(machine), machine.width)
   }
 }
 
@@ -143,7 +143,7 @@ test "a machine with 1,001 layouts has too many to count" {
 
 test "nothing that's stated about a large machine is false of it" (seed: u32) {
   machine = random_machine(seed, 30)
-  truth = machine.timings.map(timing => timing.units)
+  truth = unit_sets(machine)
   model = model_of(machine)
   if model.verdict is :settled(layout) { expect unit_kinds(layout.units) == unit_kinds(truth) }
   for one, row in model.rivalries {

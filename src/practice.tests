@@ -3,7 +3,7 @@ import system { FakeDisk }
 import ./description { Description }
 import ./machine { Machine, Timing }
 import ./reference { look_alikes }
-import ./samples { random_machine }
+import ./samples { random_machine, unit_sets }
 
 const names: List<Text> = ["mul", "add", "7", "time"]
 
@@ -32,7 +32,7 @@ fn with_units(machine: Machine, sets: [u8]) -> Machine {
 // The machine's delays, on another's units and sometimes at its width.
 fn guess_at(machine: Machine, seed: Int) -> Machine {
   other = random_machine(seed + 1000, names.size)
-  guessed = with_units(machine, other.timings.map(timing => timing.units))
+  guessed = with_units(machine, unit_sets(other))
   if seed % 3 == 0 { Machine { ..guessed, width: other.width } } else { guessed }
 }
 
@@ -60,7 +60,7 @@ test "machines that no program tells apart answer alike, and each fits the other
   seed = each(0..100)
   var rng = random.stream(u64(seed), 1)
   machine = random_machine(seed, names.size)
-  twins = look_alikes(machine.timings.map(timing => timing.units), machine.width, 1001)
+  twins = look_alikes(unit_sets(machine), machine.width, 1001)
   twin = with_units(machine, twins[rng.below(twins.size)])
   fits = match twins.size {
     1 => "Right. No other layout fits."
@@ -130,7 +130,7 @@ test "machines that no program tells apart give the same hints" {
   seed = each(0..100)
   var rng = random.stream(u64(seed), 1)
   machine = random_machine(seed, names.size)
-  twins = look_alikes(machine.timings.map(timing => timing.units), machine.width, 1001)
+  twins = look_alikes(unit_sets(machine), machine.width, 1001)
   twin = with_units(machine, twins[rng.below(twins.size)])
   command = "hint {names[rng.below(names.size)]}"
   hint = answer_on(Description { names, machine }.format(), command)

@@ -1,4 +1,4 @@
-// Machines for the tests.
+// Machines for the tests, and helpers that several files share.
 import random
 import ./experiments { Stopwatch }
 import ./handbook { Width, max_units, max_width }
@@ -8,6 +8,14 @@ import ./units { UnitSet }
 
 pub fn model_of(machine: Machine) -> Model {
   with Stopwatch = machine { investigate(machine.timings.size) }
+}
+
+// The units of each opcode.
+pub fn unit_sets(machine: Machine) -> List<UnitSet> { machine.timings.map(timing => timing.units) }
+
+// "op0", "op1" and so on, one for each opcode.
+pub fn numbered_names(machine: Machine) -> List<Text> {
+  List.filled_by(machine.timings.size, opcode => "op{opcode}")
 }
 
 pub fn machine_with(width: Width, sets: [UnitSet]) -> Machine {

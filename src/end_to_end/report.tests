@@ -5,7 +5,7 @@ import /src/invention { invent }
 import /src/machine { Machine }
 import /src/main { with_tool }
 import /src/reference { look_alikes, true_rivalry, unit_kinds }
-import /src/samples { random_machine }
+import /src/samples { numbered_names, random_machine, unit_sets }
 import ./tool { report_on }
 
 // The rows of the table under this heading, without the row that names its columns.
@@ -24,7 +24,7 @@ fn true_verdict(layout_count: Int) -> Text {
 }
 
 fn expect_true_rivalries(report: Str, machine: Machine) {
-  truth = machine.timings.map(timing => timing.units)
+  truth = unit_sets(machine)
   rows = table_in(report, "Who competes")
   expect rows.size == truth.size
   for one, row in rows {
@@ -40,7 +40,7 @@ fn expect_true_rivalries(report: Str, machine: Machine) {
 }
 
 fn layout_in(described: Str) -> List<Int> {
-  unit_kinds(description.parse(described).machine.timings.map(timing => timing.units))
+  unit_kinds(unit_sets(description.parse(described).machine))
 }
 
 test "a friend's machine is worked out, and its units' names stay secret" with scenarios {
@@ -80,7 +80,7 @@ test "what's printed is true of the machine that was sealed" with scenarios {
     seed = each(1, 2, 33, 7, 8, 46)  // These leave 1, 1, 2, 63, 810 and over 1,000 layouts.
     Description { names, machine } = invent(u64(seed))
     report = run_command("--seed {seed}").stdout
-    count = look_alikes(machine.timings.map(timing => timing.units), machine.width, 1001).size
+    count = look_alikes(unit_sets(machine), machine.width, 1001).size
     expect report.contains(true_verdict(count)) and report.contains("SETTLED") == (count == 1)
     expect_true_rivalries(report, machine)
 
@@ -122,10 +122,12 @@ test "a friend's machine is revealed with the unit numbers that the model uses" 
 test "a layout that's shown reads the same as the revealed one just if it's true" with scenarios {
   with_tool(() => {
     machine = random_machine(each(0..30), 5)
+    names = numbered_names(machine)
     var described = "width {machine.width}\n"
     for opcode, timing in machine.timings {
       ports = List.filled_by(8, unit => unit).filter(unit => ((timing.units >> unit) & 1) == 1)
-      described.add("op{opcode} {timing.delay} {ports.map(unit => "p{unit}").join(" ")}\n")
+      listed = ports.map(unit => "p{unit}").join(" ")
+      described.add("{names[opcode]} {timing.delay} {listed}\n")
     }
 
     write_file("machine", described)
