@@ -106,7 +106,7 @@ test "an instruction after a lone CR isn't taken for units, or for a comment" {
   expect mistake_in("width 2\r\r\nadd 1 a\r") is none
 }
 
-test "nor is an instruction after another kind of line break" {
+test "an instruction after a form feed or U+2028 isn't taken for units, or for a comment" {
   expect mistake_in("width 2\nadd 1 a\u{c}mul 2 b\n") == (2, :bad_line_ending)
   expect mistake_in("width 2\nadd 1 a # fast\u{2028}mul 2 b\n") == (2, :bad_line_ending)
 }

@@ -40,13 +40,18 @@ fn look_alike(one: [UnitSet], other: [UnitSet], width: Width) -> Bool {
   true
 }
 
-fn expect_conclusions(model: Model, fitting: [List<UnitSet>]) {
+// `fitting` has all the layouts that fit, or at least 1,001 of them.
+fn expect_verdict(model: Model, fitting: [List<UnitSet>]) {
   match model.verdict {
     :settled(layout) => expect fitting.map(sets => Layout(sets)) == [layout]
     :in_doubt(Doubt { count: some(count), .. }) => expect count == fitting.size and count >= 2
     :in_doubt(Doubt { count: none, .. }) => expect fitting.size > 1000
   }
+}
 
+// `fitting` has all the layouts that fit.
+fn expect_conclusions(model: Model, fitting: [List<UnitSet>]) {
+  expect_verdict(model, fitting)
   for one, row in model.rivalries {
     for other, rivalry in row {
       sharing = fitting.count(sets => (sets[one] & sets[other]) != 0)
@@ -84,11 +89,7 @@ fn expect_agrees_with_reference(machine: Machine) {
   model = model_of(machine)
   truth = unit_sets(machine)
   fitting = look_alikes(truth, machine.width, 1001)
-  match model.verdict {
-    :settled(_) => expect fitting.size == 1
-    :in_doubt(Doubt { count: some(count), .. }) => expect count == fitting.size and count >= 2
-    :in_doubt(Doubt { count: none, .. }) => expect fitting.size > 1000
-  }
+  expect_verdict(model, fitting)
 
   shown = model.verdict.layouts().map(layout => layout.units)
   expect shown.size == min(fitting.size, 3)
@@ -112,7 +113,7 @@ test "a described machine's verdict and table agree with the reference" {
   expect_agrees_with_reference(random_machine(seed, 5 + seed % 6))
 }
 
-test "so do those of a machine whose instructions are mostly one unit short of the width" {
+test "the verdict and table agree with the reference if most sets are one unit short of the width" {
   set_time_limit(120s)
   seed = each(0..120)
   width = 2 + seed % 7

@@ -61,7 +61,7 @@ test "any program is read as written" (seed: u32) {
   expect read(text) == program
 }
 
-// Follows the ticket's grammar, by trying every way to split the tokens.
+// Follows README.md's table of steps, by trying every way to split the tokens.
 fn is_steps(tokens: [Str]) -> Bool {
   is_step(tokens) or any at, token in tokens {
     token == ";" and is_step(tokens[..at]) and is_steps(tokens[at + 1..])

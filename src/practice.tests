@@ -36,6 +36,13 @@ fn guess_at(machine: Machine, seed: Int) -> Machine {
   if seed % 3 == 0 { Machine { ..guessed, width: other.width } } else { guessed }
 }
 
+// Draws a machine that no program tells from this one. It also returns how many layouts there were
+// to draw from, counting up to 1,001.
+fn draw_look_alike(edit rng: random.Rng, machine: Machine) -> (Machine, Int) {
+  layouts = look_alikes(unit_sets(machine), machine.width, 1001)
+  (with_units(machine, layouts[rng.below(layouts.size)]), layouts.size)
+}
+
 test "the program that's shown takes the stated times when it's typed back in" {
   var wrong_count = 0
   for seed in 0..200 {
@@ -60,22 +67,21 @@ test "machines that no program tells apart answer alike, and each fits the other
   seed = each(0..100)
   var rng = random.stream(u64(seed), 1)
   machine = random_machine(seed, names.size)
-  twins = look_alikes(unit_sets(machine), machine.width, 1001)
-  twin = with_units(machine, twins[rng.below(twins.size)])
-  fits = match twins.size {
+  (alike, layout_count) = draw_look_alike(edit rng, machine)
+  fits = match layout_count {
     1 => "Right. No other layout fits."
     1001 => "Fits, as one of more than 1000 layouts that no program tells apart."
-    else => "Fits, as one of {twins.size} layouts that no program tells apart."
+    else => "Fits, as one of {layout_count} layouts that no program tells apart."
   }
 
-  for guessed in [machine, twin, guess_at(machine, seed), guess_at(machine, seed + 1)] {
-    answers = [machine, twin].map(sealed => {
+  for guessed in [machine, alike, guess_at(machine, seed), guess_at(machine, seed + 1)] {
+    answers = [machine, alike].map(sealed => {
       io.save("mine.txt", shuffled(edit rng, guessed))
       answer_on(shuffled(edit rng, sealed), "guess")
     })
 
     expect answers[0] == answers[1]
-    if guessed == machine or guessed == twin { expect answers[0] == fits }
+    if guessed == machine or guessed == alike { expect answers[0] == fits }
   }
 }
 
@@ -130,12 +136,11 @@ test "machines that no program tells apart give the same hints" {
   seed = each(0..100)
   var rng = random.stream(u64(seed), 1)
   machine = random_machine(seed, names.size)
-  twins = look_alikes(unit_sets(machine), machine.width, 1001)
-  twin = with_units(machine, twins[rng.below(twins.size)])
+  (alike, _) = draw_look_alike(edit rng, machine)
   command = "hint {names[rng.below(names.size)]}"
   hint = answer_on(Description { names, machine }.format(), command)
-  expect answer_on(Description { names, machine: twin }.format(), command) == hint
-  expect sorted_words(answer_on(shuffled(edit rng, twin), command)) == sorted_words(hint)
+  expect answer_on(Description { names, machine: alike }.format(), command) == hint
+  expect sorted_words(answer_on(shuffled(edit rng, alike), command)) == sorted_words(hint)
 }
 
 fn Practice.reply(edit self, line: Str) -> Text? {
