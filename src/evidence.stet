@@ -1,11 +1,10 @@
 // The first half of the report: every experiment, beside what it showed.
 import ./delays { chain_lengths }
 import ./experiments { Experiment }
-import ./handbook { Opcode, max_units }
+import ./handbook { Opcode }
 import ./investigator { Model }
 import ./page { Row, section }
 import ./survey { Finding, Survey, mix_rounds, unhindered_cycles }
-import ./units { UnitSet }
 
 pub fn format_evidence(model: Model, names: [Text]) -> Text {
   calibration(model) + chains(model, names) + bursts(model, names) + mixes(model, names)
@@ -39,7 +38,7 @@ fn bursts(model: Model, names: [Text]) -> Text {
   survey = model.survey
   var rows: List<Row> = [["", "cycles", "units"]]
   for opcode, finding in survey.alone {
-    rows.push([names[opcode], "{finding.evidence[0].cycles}", count_text(finding, survey)])
+    rows.push([names[opcode], "{finding.evidence[0].cycles}", survey.unit_count(opcode).text()])
   }
 
   copies = survey.nops.rounds
@@ -83,34 +82,17 @@ fn opcodes_in(experiment: Experiment) -> List<Opcode> {
   })
 }
 
-// As in "2", or "3 or more" if the width hides the rest.
-pub fn count_text(finding: Finding, survey: Survey) -> Text {
-  // It's true of any units that could have given this count, and exact if the width allows.
-  claim every units: UnitSet {
-    if min(units.count_ones(), survey.width) == finding.unit_count() {
-      if units.count_ones() < survey.width or survey.width == 8 {
-        result == "{units.count_ones()}"
-      } else {
-        result == "{survey.width} or more"
-      }
-    }
-  }
-
-  count = finding.unit_count()
-  if count == survey.width and count < max_units { "{count} or more" } else { "{count}" }
-}
-
 fn conclusion(finding: Finding, survey: Survey, names: [Text]) -> Text {
   members = finding.group.map(opcode => names[opcode])
-  [one, other] =
-    finding.group else return "{members.join(", ")} have {count_text(finding, survey)} units in all"
+  together = finding.unit_count(survey.width)
+  [one, other] = finding.group else return "{members.join(", ")} have {together.with_noun()} in all"
 
-  (ones, others) = (survey.alone[one].unit_count(), survey.alone[other].unit_count())
-  common = ones + others - finding.unit_count()
+  (ones, others) = (survey.unit_count(one).seen, survey.unit_count(other).seen)
+  common = ones + others - together.seen
   pair = members.join(" and ")
   units = common.with_noun("unit", "units")
   if common == 0 { return "{pair} share no unit" }
-  if finding.unit_count() == survey.width { return "{pair} share at most {units}" }
+  if together.fills_width() { return "{pair} share at most {units}" }
   if common == ones and common == others { return "{pair} have just the same units" }
   "{pair} share {units}"
 }

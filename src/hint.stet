@@ -1,21 +1,19 @@
 // What practice tells about one instruction. It's taken from the report's model, so it gives away
 // only what total cycles can show. Where a machine is too narrow to show something, it says so.
-import ./evidence { count_text }
 import ./handbook { Opcode }
 import ./investigator { Model }
 import ./rivalry { Rivalry }
 
 pub fn format_hint(model: Model, opcode: Opcode, names: [Text]) -> Text {
   delay = model.delays[opcode].delay
-  count = count_text(model.survey.alone[opcode], model.survey)
-  noun = if count == "1" { "unit" } else { "units" }
+  units = model.survey.unit_count(opcode).with_noun()
   rivalries = model.rivalries[opcode]
   rivals = format_rivals(
     others_with(:compete, rivalries, opcode).map(other => names[other]),
     others_with(:in_doubt, rivalries, opcode).map(other => names[other]),
   )
 
-  "{names[opcode]} has a delay of {delay}, and can run on {count} {noun}.\n{rivals}"
+  "{names[opcode]} has a delay of {delay}, and can run on {units}.\n{rivals}"
 }
 
 // `rivalries` is the opcode's row of the table of who competes.

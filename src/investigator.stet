@@ -1,7 +1,7 @@
 // Works out a model of the sealed machine. All that it's told is how many opcodes there are.
 import ./delays { MeasuredDelay, measure_delay }
 import ./experiments { Experiment, Stopwatch, Unexplained, measure }
-import ./handbook { Startup, Width, max_units }
+import ./handbook { Startup, Width }
 import ./layout { Layout, is_among, is_renaming }
 import ./machine { Machine, Timing }
 import ./search { Clue, Puzzle }
@@ -77,8 +77,8 @@ spec fn is_layout(sets: [UnitSet], opcode_count: Int) -> Bool {
 }
 
 fn clue_from(finding: Finding, width: Width) -> Clue {
-  count = finding.unit_count()
-  Clue { group: finding.group, least: count, most: if count == width { max_units } else { count } }
+  count = finding.unit_count(width)
+  Clue { group: finding.group, least: count.seen, most: count.most() }
 }
 
 pub fn Model.experiments(self) -> List<Experiment> {

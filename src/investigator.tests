@@ -1,4 +1,5 @@
 import random
+import ./handbook { max_units }
 import ./invention { invent }
 import ./reference { look_alikes, true_rivalry, unit_kinds }
 import ./samples { every_layout, machine_with, model_of, random_machine, unit_sets }

@@ -2,6 +2,7 @@
 import ./handbook { Opcode, Width, max_units }
 import ./layout { Layout }
 import ./search { Puzzle, lined_up, out_of_line, overlap }
+import ./unit_count { UnitCount }
 import ./units { UnitSet }
 
 // Two instructions have a unit in common in all the layouts that fit, in none, or in some.
@@ -12,7 +13,7 @@ pub type Rivalry = compete | apart | in_doubt
 pub fn find_rivalries(puzzle: Puzzle, sample: Layout, width: Width) -> List<List<Rivalry>> {
   // An opcode that fills the width is in no mix, so any `width` units suit it as well as more
   // would.
-  counts = sample.units.map(units => min(units.count_ones(), width))
+  counts = sample.units.map(units => UnitCount(units.count_ones(), width))
 
   // One search answers for all the pairs of the same two kinds.
   kinds = sample.units.map(units => kind_of(units, sample, width))
@@ -20,13 +21,13 @@ pub fn find_rivalries(puzzle: Puzzle, sample: Layout, width: Width) -> List<List
   var known = Map<(Kind, Kind), Rivalry>()
   List.filled_by(kinds.size, one => List.filled_by(kinds.size, other => {
     // Below the width, a mix has shown that two have just the same units.
-    are_twins = counts[one] < width and sample.units[one] == sample.units[other]
+    are_twins = not counts[one].fills_width() and sample.units[one] == sample.units[other]
     if one == other or are_twins { return Rivalry.compete }
 
     key = (min(kinds[one], kinds[other]), max(kinds[one], kinds[other]))
     if known.get(key) is some(rivalry) { return rivalry }
 
-    pair = Pair { one, other, one_count: counts[one], other_count: counts[other] }
+    pair = Pair { one, other, one_count: counts[one].seen, other_count: counts[other].seen }
     rivalry = pair.rivalry(puzzle, (sample.units[one] & sample.units[other]) != 0)
     known[key] = rivalry
     rivalry
@@ -38,9 +39,9 @@ pub fn find_rivalries(puzzle: Puzzle, sample: Layout, width: Width) -> List<List
 type Kind = (Int, UnitSet)
 
 fn kind_of(units: UnitSet, sample: Layout, width: Width) -> Kind {
-  count = units.count_ones()
-  if count >= width { return (width, 0) }
-  if count < width - 1 { return (count, units) }
+  count = UnitCount(units.count_ones(), width)
+  if count.fills_width() { return (count.seen, 0) }
+  if count.room() > 1 { return (count.seen, units) }
 
   // Any other unit would fill the width, so mixes only show which smaller sets lie inside this one.
   var inside: UnitSet = 0
@@ -48,7 +49,7 @@ fn kind_of(units: UnitSet, sample: Layout, width: Width) -> Kind {
     if other != units and (other | units) == units { inside |= other }
   }
 
-  (count, inside)
+  (count.seen, inside)
 }
 
 data Pair { one: Opcode, other: Opcode, one_count: Int, other_count: Int } where one != other

@@ -22,11 +22,9 @@ fn fits(sets: [UnitSet], clue: Clue) -> Bool {
   clue.least <= covered.count_ones() <= clue.most
 }
 
-type UnitCount = Int where 1 <= it <= max_units
+type Bound = Int where 1 <= it <= max_units
 
-test "the search finds what trying every layout does, each once" (
-  ranges: [(UnitCount, UnitCount)?; 7],
-) {
+test "the search finds what trying every layout does, each once" (ranges: [(Bound, Bound)?; 7]) {
   groups: List<List<Opcode>> = [[0], [1], [2], [0, 1], [0, 2], [1, 2], [0, 1, 2]]
   var clues = List<Clue>()
   for at, range in ranges {

@@ -7,6 +7,7 @@
 import ./experiments { Experiment, Unexplained, independent, measure }
 import ./handbook { Delay, Instruction, Opcode, Width }
 import ./search { units_of }
+import ./unit_count { UnitCount }
 import ./units { UnitSet }
 
 const burst_rounds = 840  // Every rate from 1 to 8 divides it.
@@ -18,8 +19,12 @@ pub data Finding {
   evidence: List<Experiment>,
 }
 
-// The units that the group has between them. A count that equals the width means "or more".
-pub fn Finding.unit_count(self) -> Int { @largest_mix.size }
+// The units that the group has between them.
+pub fn Finding.unit_count(self, width: Width) -> UnitCount {
+  claim result.width == width and result.seen == min(@largest_mix.size, width)
+
+  UnitCount(@largest_mix.size, width)
+}
 
 pub data Survey {
   width: Width,
@@ -30,10 +35,12 @@ pub data Survey {
 
 pub fn Survey.findings(self) -> List<Finding> { @alone + @together }
 
+pub fn Survey.unit_count(self, opcode: Opcode) -> UnitCount { @alone[opcode].unit_count(@width) }
+
 // If each opcode had these units, every group would have the count that was measured.
 pub spec fn Survey.agrees_with(self, sets: [UnitSet]) -> Bool {
   every finding in @alone + @together {
-    min(units_of(sets, finding.group).count_ones(), @width) == finding.unit_count()
+    min(units_of(sets, finding.group).count_ones(), @width) == finding.largest_mix.size
   }
 }
 
@@ -52,10 +59,10 @@ pub fn take_survey(startup: Size, delays: [Delay]) -> Survey {
   // An instruction that fills the width by itself never waits for a unit, in any mix.
   limited = List
     .filled_by(delays.size, opcode => Opcode(opcode))
-    .filter(opcode => bench.count([opcode]) < bench.width)
+    .filter(opcode => not bench.count([opcode]).fills_width())
 
   var distinct = List<Opcode>()
-  for opcode in limited.sorted_by(opcode => bench.count([opcode])) {
+  for opcode in limited.sorted_by(opcode => bench.count([opcode]).seen) {
     crossing = bench.count_pairs(opcode, distinct) else continue
     bench.count_groups(opcode, crossing)
     distinct.push(opcode)
@@ -82,7 +89,7 @@ fn Bench.finding(self, group: [Opcode]) -> read Finding {
   @findings.get(group) else panic("a group is counted before it's used")
 }
 
-fn Bench.count(self, group: [Opcode]) -> Int { @finding(group).unit_count() }
+fn Bench.count(self, group: [Opcode]) -> UnitCount { @finding(group).unit_count(@width) }
 
 fn Bench.count_alone(edit self, opcode: Opcode) {
   burst = measure([independent(opcode)], burst_rounds)
@@ -99,7 +106,8 @@ fn Bench.count_pairs(edit self, opcode: Opcode, others: [Opcode]) -> List<Opcode
     pair = @count_with([opcode], other)
     (mine, theirs, together) = (@count([opcode]), @count([other]), @count(pair))
     if together == theirs { return none }
-    if mine < together < min(mine + theirs, @width) { crossing.push(other) }
+    if together.fills_width() { continue }
+    if mine.seen < together.seen < mine.seen + theirs.seen { crossing.push(other) }
   }
 
   crossing
@@ -113,7 +121,7 @@ fn Bench.count_groups(edit self, opcode: Opcode, crossing: [Opcode]) {
   waiting.push_back([opcode])
 
   // For each set of units that was explored, its size and the opcodes that lie inside it.
-  var explored = List<(Int, Set<Opcode>)>()
+  var explored = List<(UnitCount, Set<Opcode>)>()
   while waiting.pop_front() is some(group) {
     count = @count(group)
     if explored.any(((size, inside)) => size == count and group.all(member => inside.has(member))) {
@@ -125,7 +133,7 @@ fn Bench.count_groups(edit self, opcode: Opcode, crossing: [Opcode]) {
       wider = @count_with(group, other)
       if @count(wider) == count {
         inside.add(other)
-      } else if @count(wider) < @width {
+      } else if not @count(wider).fills_width() {
         waiting.push_back(wider)
       }
     }
@@ -141,7 +149,7 @@ fn Bench.count_with(edit self, group: [Opcode], other: Opcode) -> List<Opcode> {
   if @findings.has(wider) { return wider }
 
   var largest_mix = copy @finding(group).largest_mix, evidence = List<Experiment>()
-  for _ in 0..min(@count([other]), @width - @count(group)) {
+  for _ in 0..min(@count([other]).seen, @count(group).room()) {
     (experiment, kept_pace) = @time_mix(copy largest_mix + [other])
     evidence.push(experiment)
     if not kept_pace { break }

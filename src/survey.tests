@@ -26,7 +26,8 @@ test "every count is the true one, up to the width" (
   for finding in survey.findings() {
     var units: UnitSet = 0
     for opcode in finding.group { units |= timings[opcode].units }
-    expect finding.unit_count() == min(units.count_ones(), width)
+    count = min(units.count_ones(), width)
+    expect finding.largest_mix.size == count and finding.unit_count(width).seen == count
   }
 }
 
