@@ -11,45 +11,84 @@ pub type Rivalry = compete | apart | in_doubt
 // `sample` is any layout that fits the puzzle. There may be too many to look at them all, so this
 // searches for one that disagrees with the sample about each pair.
 pub fn find_rivalries(puzzle: Puzzle, sample: Layout, width: Width) -> List<List<Rivalry>> {
-  // An opcode that fills the width is in no mix, so any `width` units suit it as well as more
-  // would.
-  counts = sample.units.map(units => UnitCount(units.count_ones(), width))
-
-  // One search answers for all the pairs of the same two kinds.
-  kinds = sample.units.map(units => kind_of(units, sample, width))
-
-  var known = Map<(Kind, Kind), Rivalry>()
-  List.filled_by(kinds.size, one => List.filled_by(kinds.size, other => {
-    // Below the width, a mix has shown that two have just the same units.
-    are_twins = not counts[one].fills_width() and sample.units[one] == sample.units[other]
-    if one == other or are_twins { return Rivalry.compete }
-
-    key = (min(kinds[one], kinds[other]), max(kinds[one], kinds[other]))
-    if known.get(key) is some(rivalry) { return rivalry }
-
-    pair = Pair { one, other, one_count: counts[one].seen, other_count: counts[other].seen }
-    rivalry = pair.rivalry(puzzle, (sample.units[one] & sample.units[other]) != 0)
-    known[key] = rivalry
-    rivalry
+  contenders = contenders_in(sample, width)
+  var searches = Searches { puzzle }
+  contenders.map(one => contenders.map(other => {
+    if one.has_same_units(other) { Rivalry.compete } else { searches.rivalry(one, other) }
   }))
 }
 
-// What mixes can show of an opcode: its number of units, and which of them make a difference.
-// If two opcodes of one kind trade their units in a layout, each with its twins, it still fits.
-type Kind = (Int, UnitSet)
+// An opcode, with its units in the sample and what the measurements show of those.
+type Contender { opcode: Opcode, units: UnitSet, count: UnitCount, profile_id: ProfileId }
 
-fn kind_of(units: UnitSet, sample: Layout, width: Width) -> Kind {
-  count = UnitCount(units.count_ones(), width)
-  if count.fills_width() { return (count.seen, 0) }
-  if count.room() > 1 { return (count.seen, units) }
+// Equal profiles get the same number, which is quicker to look up for every pair.
+type ProfileId = Size
 
-  // Any other unit would fill the width, so mixes only show which smaller sets lie inside this one.
+fn contenders_in(sample: Layout, width: Width) -> List<Contender> {
+  var ids = Map<Profile, ProfileId>()
+  List.filled_by(sample.units.size, opcode => {
+    units = sample.units[opcode]
+    count = UnitCount(units.count_ones(), width)
+    profile_id = ids.get_or_insert(profile_of(units, count, sample), ids.size)
+    Contender { opcode, units, count, profile_id }
+  })
+}
+
+// Whether the two have the same units in every layout. Below the width, a mix has shown that.
+fn Contender.has_same_units(self, other: Contender) -> Bool {
+  @opcode == other.opcode or (@units == other.units and not @count.fills_width())
+}
+
+// All that mixes can show of an opcode's units. If two opcodes with one profile trade their units
+// in a layout, each along with the opcodes that have the same units as it, the layout still fits.
+type Profile =
+  // It's in no mix, so nothing is known of which units it has.
+  | fills_width
+  // Any other unit would fill the width, so mixes only show which smaller sets lie inside it.
+  | one_short(units_of_smaller_sets: UnitSet)
+  // There's room to see how it overlaps with others, so each of its units matters.
+  | has_room(own_units: UnitSet)
+
+fn profile_of(units: UnitSet, count: UnitCount, sample: Layout) -> Profile {
+  match count.room() {
+    0 => :fills_width
+    1 => :one_short(units_of_smaller_sets(units, sample))
+    else => :has_room(units)
+  }
+}
+
+// The units of the sample's sets that lie strictly inside this one.
+fn units_of_smaller_sets(units: UnitSet, sample: Layout) -> UnitSet {
   var inside: UnitSet = 0
   for other in sample.units {
     if other != units and (other | units) == units { inside |= other }
   }
 
-  (count.seen, inside)
+  inside
+}
+
+// One search answers for all the pairs that have the same two profiles.
+type Searches { puzzle: read Puzzle, answers: Map<(ProfileId, ProfileId), Rivalry> = Map() }
+
+fn Searches.rivalry(edit self, one: Contender, other: Contender) -> Rivalry {
+  // Profiles don't say whether two have the same units. Such a pair always competes, so it mustn't
+  // share an answer with a pair that only has the same profiles.
+  proved require not one.has_same_units(other)
+
+  profiles = (min(one.profile_id, other.profile_id), max(one.profile_id, other.profile_id))
+  if @answers.get(profiles) is some(answer) { return answer }
+
+  // If an opcode fills the width, the units that were seen suit it as well as more would.
+  pair = Pair {
+    one: one.opcode,
+    other: other.opcode,
+    one_count: one.count.seen,
+    other_count: other.count.seen,
+  }
+
+  answer = pair.rivalry(@puzzle, (one.units & other.units) != 0)
+  @answers[profiles] = answer
+  answer
 }
 
 data Pair { one: Opcode, other: Opcode, one_count: Int, other_count: Int } where one != other

@@ -196,7 +196,7 @@ fn Search.explore(edit self, run_starts: UnitSet) {
     if @puzzle.completes(@placed, sets) { is_among(sets, @found) }
   }
 
-  opcode = @most_constrained() else {
+  opcode = @next_to_place() else {
     @found.push(Layout(@placed))
     return
   }
@@ -237,7 +237,7 @@ fn Search.rewind(edit self, undo_size: Size) {
 // Small sets go first because they decide which larger ones are left. In the other order, the
 // search can use up the room that small ones need, and not notice until it has tried every way to
 // arrange dozens of large ones.
-fn Search.most_constrained(self) -> Opcode? {
+fn Search.next_to_place(self) -> Opcode? {
   claim if result is some(opcode) { @placed.get(opcode) == 0 } else { not @placed.has(0) }
 
   var best: Opcode? = none, best_size = 0, best_count = 0, best_weight = 0
