@@ -7,7 +7,8 @@
 import ./description { Description }
 import ./experiments { Stopwatch }
 import ./handbook { Instruction, Opcode }
-import ./machine { Machine }
+import ./instruction_names { Names, unknown_name_reason }
+import ./machine { Machine, Timing }
 import ./notation { bare, is_bare }
 import ./units { UnitSet }
 
@@ -21,40 +22,62 @@ pub data Mismatch { missing: Text?, unknown: Text? }
 pub fn Mismatch.message(self) -> Text {
   [
     @missing.map(name => "the guess lacks the instruction `{name}`"),
-    @unknown.map(name => "the machine has no instruction `{name}`"),
+    @unknown.map(name => unknown_name_reason(name)),
   ]
     .filter_map(part => part)
     .join(", and ")
 }
 
-pub fn Guess.new(described: Description, names: [Text]) -> Guess {
+pub fn Guess.new(described: Description, names: Names) -> Guess {
   // It's refused unless it has just these instructions, and each keeps what was written for it.
   claim succeeds
-    == (names.all(name => described.names.has(name))
-      and described.names.all(name => names.has(name)))
+    == (names.set.all(name => described.names.has(name))
+      and described.names.all(name => names.set.has(name)))
   claim if succeeds {
     result.machine.width == described.machine.width
       and result.machine.startup == described.machine.startup
-      and result.machine.timings.size == names.size
+      and result.machine.timings.size == names.set.size
       and every opcode, timing in result.machine.timings {
         any at, name in described.names {
-          name == names[opcode] and timing == described.machine.timings[at]
+          name == names.set.key_at(opcode) and timing == described.machine.timings[at]
         }
       }
   }
 
-  timings = Map.of_pairs(List.filled_by(described.names.size, at => {
-    (described.names[at], described.machine.timings[at])
-  }))
+  var timings = List<Timing?>.filled(names.count(), none), unknown = List<Text>()
+  for at, name in described.names {
+    invariant timings.size == names.set.size
+    invariant unknown.is_empty()
+      == every earlier in 0..at { names.set.has(described.names[earlier]) }
+    invariant every opcode, slot in timings {
+      if slot is some(timing) {
+        any earlier in 0..at {
+          described.names[earlier] == names.set.key_at(opcode)
+            and timing == described.machine.timings[earlier]
+        }
+      } else {
+        every earlier in 0..at { described.names[earlier] != names.set.key_at(opcode) }
+      }
+    }
 
-  known = Set.of(names)
-  missing = names.filter(name => not timings.has(name)).min()
-  unknown = described.names.filter(name => not known.has(name)).min()
-  if missing is not none or unknown is not none { fail Mismatch { missing, unknown } }
+    match names.opcode_of(name) {
+      some(opcode) => timings[opcode] = described.machine.timings[at]
+      none => unknown.push(name)
+    }
+  }
+
+  opcodes = List.filled_by(names.count(), at => Opcode(at))
+  missing = opcodes.filter(opcode => timings[opcode] is none).map(opcode => names.name_of(opcode))
+  if not missing.is_empty() or not unknown.is_empty() {
+    fail Mismatch { missing: missing.min(), unknown: unknown.min() }
+  }
 
   Guess {
-    machine: Machine { ..described.machine, timings: names.map(name => timings[name]) },
-    by_name: List.filled_by(names.size, at => Opcode(at)).sorted_by(opcode => names[opcode]),
+    machine: Machine {
+      ..described.machine,
+      timings: timings.map(timing => timing else panic("none is missing")),
+    },
+    by_name: opcodes.sorted_by(opcode => names.name_of(opcode)),
   }
 }
 

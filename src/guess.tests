@@ -20,16 +20,20 @@ fn size_found(guessed: Machine, sealed: Machine) -> Int? {
 }
 
 test "a guess's instructions are matched by name" {
-  guess = Guess(description.parse("mul 4 b\nwidth 2\nstartup 3\nadd 1 a b"), ["add", "mul"])
+  guess = Guess(description.parse("mul 4 b\nwidth 2\nstartup 3\nadd 1 a b"), Names(["add", "mul"]))
   timings = [Timing { delay: 1, units: 0b11 }, Timing { delay: 4, units: 0b01 }]
   expect guess.machine == Machine { width: 2, startup: 3, timings }
 }
 
 test "a guess has just the machine's instructions" {
   described = description.parse("width 2\nadd 1 a\nmul 4 b")
-  expect Guess(described, ["add", "mul", "div"]) fails Mismatch { missing: "div", unknown: none }
-  expect Guess(described, ["add"]) fails Mismatch { missing: none, unknown: "mul" }
-  expect Guess(described, ["add", "Mul"]) fails Mismatch { missing: "Mul", unknown: "mul" }
+  expect Guess(described, Names(["add", "mul", "div"])) fails Mismatch {
+    missing: "div",
+    unknown: none,
+  }
+
+  expect Guess(described, Names(["add"])) fails Mismatch { missing: none, unknown: "mul" }
+  expect Guess(described, Names(["add", "Mul"])) fails Mismatch { missing: "Mul", unknown: "mul" }
 }
 
 test "the longest program that's ever needed has eight instructions" {

@@ -4,7 +4,7 @@ import ./reference { true_rivalry }
 import ./samples { machine_with, model_of, numbered_names, random_machine, unit_sets }
 
 fn first_hint(machine: Machine) -> List<Text> {
-  format_hint(model_of(machine), 0, numbered_names(machine)).lines().map(line => "{line}")
+  format_hint(model_of(machine), 0, Names(numbered_names(machine))).lines().map(line => "{line}")
 }
 
 test "a count that the width hides is given as the least that it could be" {
@@ -40,7 +40,7 @@ fn expect_true_hints(machine: Machine) {
   (model, names) = (model_of(machine), numbered_names(machine))
   truth = unit_sets(machine)
   for opcode, timing in machine.timings {
-    lines = format_hint(model, opcode, names).lines()
+    lines = format_hint(model, opcode, Names(names)).lines()
     count = timing.units.count_ones()
     units = if machine.width <= count and machine.width < 8 {
       "{machine.width} or more units"

@@ -1,5 +1,6 @@
 // The text in which a program is written for practice. README.md gives the format.
 import ./handbook { Instruction, Opcode, Operation, Register, register_count }
+import ./instruction_names { Names, unknown_name_reason }
 
 const max_instructions = 1_000_000
 
@@ -23,7 +24,7 @@ pub fn BadProgram.message(self) -> Text {
     :missing_semicolon(token) => "expected `;` before `{token}`"
     :unclosed_bracket => "a `(` is never closed"
     :unopened_bracket => "a `)` has no `(`"
-    :unknown_instruction(name) => "the machine has no instruction `{name}`"
+    :unknown_instruction(name) => unknown_name_reason(name)
     :bad_operands => "expected `nop`, `NAME` or `NAME TARGET LEFT RIGHT`, with `;` between steps"
     :bad_register(word) => "expected a register from r0 to r{register_count - 1}, not `{word}`"
     :bad_count(word) => "expected a count of at least 1 before `*`, not `{word}`"
@@ -67,12 +68,12 @@ pub spec fn is_bare(program: [Instruction]) -> Bool {
   }
 }
 
-pub fn format(program: [Instruction], names: [Text]) -> Text {
+pub fn format(program: [Instruction], names: Names) -> Text {
   proved require is_bare(program)
 
   steps = program.map(instruction => match instruction {
     :nop => "nop"
-    :compute(operation) => names[operation.opcode]
+    :compute(operation) => names.name_of(operation.opcode)
   })
 
   steps.join("; ")
@@ -82,7 +83,7 @@ pub fn format(program: [Instruction], names: [Text]) -> Text {
 type OpenStep = bracket | repeat(count: Count, start: Position)
 
 // It keeps its own stack, so that steps can nest to any depth.
-pub fn parse(tokens: [Str], opcodes: Map<Text, Opcode>) -> List<Instruction> {
+pub fn parse(tokens: [Str], names: Names) -> List<Instruction> {
   claim never panics
   claim if succeeds { result.size <= 1_000_000 }
 
@@ -103,7 +104,7 @@ pub fn parse(tokens: [Str], opcodes: Map<Text, Opcode>) -> List<Instruction> {
       else => {
         size = rest.find_where(is_mark) else rest.size
         if program.size == max_instructions { fail BadProgram.too_long }
-        program.push(read_instruction(rest[..size], opcodes))
+        program.push(read_instruction(rest[..size], names))
         rest = rest[size..]
         end_repeats(edit program, edit open)
 
@@ -144,14 +145,14 @@ fn read_count(word: Str) -> Count {
   count
 }
 
-fn read_instruction(words: [Str], opcodes: Map<Text, Opcode>) -> Instruction {
+fn read_instruction(words: [Str], names: Names) -> Instruction {
   name = words.first() else fail BadProgram.missing_step
   if name == "nop" {
     if words.size > 1 { fail BadProgram.bad_operands }
     return :nop
   }
 
-  opcode = opcodes.get(name) else fail BadProgram.unknown_instruction(name)
+  opcode = names.opcode_of(name) else fail BadProgram.unknown_instruction(name)
   if words.size == 1 { return bare(opcode) }
   [_, target, left, right] = words else fail BadProgram.bad_operands
   :compute(Operation {

@@ -2,9 +2,7 @@ import random
 
 const names: List<Text> = ["add", "mul", "7", "r1", "time", "f.div-2", "NOP"]
 
-fn read(text: Str) -> List<Instruction> {
-  parse(tokens_of(text), Map.of_pairs(List.filled_by(names.size, at => (names[at], Opcode(at)))))
-}
+fn read(text: Str) -> List<Instruction> { parse(tokens_of(text), Names(names)) }
 
 fn step(opcode: Opcode, target: Register, left: Register, right: Register) -> Instruction {
   :compute(Operation { opcode, target, left, right })

@@ -6,6 +6,7 @@ import ./experiments { Stopwatch }
 import ./guess { Difference, Guess, Mismatch }
 import ./handbook { Opcode }
 import ./hint { format_hint }
+import ./instruction_names { Names, unknown_name_reason }
 import ./investigator { Model, investigate }
 import ./notation { tokens_of }
 
@@ -13,15 +14,13 @@ import ./notation { tokens_of }
 pub data Refusal { reason: Text }
 
 pub type Practice {
-  names: [Text],
-  opcodes: Map<Text, Opcode>,
+  names: Names,
   guess_file: Path?,
   model: Frozen<Model>? = none,  // the report's, once a guess or a hint has needed it
 }
 
 pub fn Practice.new(names: [Text], guess_file: Path?) -> Practice {
-  opcodes = Map.of_pairs(List.filled_by(names.size, at => (names[at], Opcode(at))))
-  Practice { names, opcodes, guess_file }
+  Practice { names: Names(names), guess_file }
 }
 
 // Returns none for a line that has no command.
@@ -53,7 +52,7 @@ fn Practice.time(self, tokens: [Str]) -> Text {
     }
   }
 
-  program = notation.parse(tokens, @opcodes) catch problem {
+  program = notation.parse(tokens, @names) catch problem {
     fail Refusal { reason: problem.message() }
   }
 
@@ -93,7 +92,7 @@ fn Practice.check(edit self, guess: Guess) -> Text {
   }
 }
 
-fn wrong_answer(difference: Difference, names: [Text]) -> Text {
+fn wrong_answer(difference: Difference, names: Names) -> Text {
   proved require notation.is_bare(difference.program)
 
   command = "time {notation.format(difference.program, names)}"
@@ -102,12 +101,12 @@ fn wrong_answer(difference: Difference, names: [Text]) -> Text {
 }
 
 fn Practice.read_opcode(self, tokens: [Str]) -> Opcode {
-  claim succeeds == (tokens is [name] and name != "nop" and @opcodes.has(name))
-  claim if succeeds { @opcodes.get(tokens[0]) == result }
+  claim succeeds == (tokens is [name] and name != "nop" and @names.set.has(name))
+  claim if succeeds { @names.set.position(tokens[0]) == result }
 
   [name] = tokens else fail Refusal { reason: "expected `hint NAME`, with just one name" }
   if name == "nop" { fail Refusal { reason: "nop is built in, and has no hint" } }
-  @opcodes.get(name) else fail Refusal { reason: "the machine has no instruction `{name}`" }
+  @names.opcode_of(name) else fail Refusal { reason: unknown_name_reason(name) }
 }
 
 fn Practice.hint(edit self, opcode: Opcode) -> Text uses Stopwatch {
@@ -128,7 +127,7 @@ fn Practice.report_model(edit self) -> Frozen<Model> {
   claim every investigate(_) returned found { identical(result, Frozen.of(found)) }
 
   if @model is some(known) { return known }
-  found = investigate(@names.size) catch _ { panic("the emulator doesn't follow the handbook") }
+  found = investigate(@names.count()) catch _ { panic("the emulator doesn't follow the handbook") }
   model = Frozen.of(found)
   @model = model
   model
