@@ -72,6 +72,12 @@ pub fn investigate(opcode_count: Size) -> Model uses Stopwatch {
   model
 }
 
+// For a stopwatch that has the emulator behind it, whose readings only a bug could leave
+// unexplained.
+pub fn investigate_emulator(opcode_count: Size) -> Model uses Stopwatch {
+  investigate(opcode_count) catch _ { panic("the emulator doesn't follow the handbook") }
+}
+
 spec fn is_layout(sets: [UnitSet], opcode_count: Int) -> Bool {
   sets.size == opcode_count and not sets.has(0)
 }

@@ -10,7 +10,7 @@ import ./description { Description, Mistake }
 import ./evidence { format_evidence }
 import ./experiments { Stopwatch }
 import ./invention { invent }
-import ./investigator { investigate }
+import ./investigator { investigate, investigate_emulator }
 import ./practice { Practice }
 import ./predictions { run_trials }
 
@@ -25,8 +25,22 @@ data Options {
 
 Options is cli.Cli { file as "FILE", guess as "--guess FILE" }
 
+// All that the two modes are told of where the machine came from. It has no path, so neither can
+// read the description.
+table Origin | phrase: Str {
+  invented   | "an invented machine"
+  described  | "a described machine"
+}
+
+fn choose_machine(file: cli.File?, seed: u64) -> (Description, Origin) {
+  match file {
+    some(given) => (description.parse(io.read_text(given.path())), :described)
+    none => (invent(seed), :invented)
+  }
+}
+
 // The report is written from the instructions' names and the stopwatch, and never sees the machine.
-fn study(names: [Text], seed: u64) -> Text uses Stopwatch {
+fn study(origin: Origin, names: [Text], seed: u64) -> Text uses Stopwatch {
   // The seed would give away an invented machine.
   claim never uses invent
 
@@ -44,17 +58,24 @@ fn study(names: [Text], seed: u64) -> Text uses Stopwatch {
       and scored == trials
   }
 
-  model = investigate(names.size) catch _ { panic("the emulator doesn't follow the handbook") }
+  model = investigate_emulator(names.size)
   trials = run_trials(model.replicas(), seed)
-  format_evidence(model, names) + format_conclusions(model, trials, names)
+  sections = format_evidence(model, names) + format_conclusions(model, trials, names)
+  "Timing {origin.phrase}, with seed {seed}.\n{sections.trim_end()}"
+}
+
+// Practice has no fresh programs, so its seed only matters if it chose the machine.
+fn practice_opening(origin: Origin, names: [Text], seed: u64) -> Text {
+  with_seed = if origin is :invented { ", with seed {seed}" } else { "" }
+  "Practice on {origin.phrase}{with_seed}.\nInstructions: {names.join(" ")}"
 }
 
 // Answers standard input a line at a time, and returns the exit code.
-fn run_practice(names: [Text], guess_file: Path?) -> u8 {
+fn run_practice(origin: Origin, names: [Text], seed: u64, guess_file: Path?) -> u8 {
   claim never uses invent
 
   var practice = Practice(names, guess_file), exit_code: u8 = 0, line_number = 0
-  say("Instructions: {names.join(" ")}")
+  say(practice_opening(origin, names, seed))
   io.each_stdin_line(line => {
     line_number += 1
     answer = practice.answer(line) catch refusal {
@@ -74,32 +95,27 @@ fn say(text: Str) {
   _ = Stdout.flush()  // Output that's lost still ends in a failing exit code.
 }
 
-fn load(file: cli.File) -> Description { description.parse(io.read_text(file.path())) }
-
 fn refuse(message: Str) -> u8 { io.report(2, "sealed: {system.unquoted_line(message)}") }
 
 fn main() -> u8 {
   options = cli.read<Options>("sealed") catch e { return cli.report(e) }
   seed = options.seed else u64(Random.below(1_000_000))  // A short one is easy to pass on.
-  secret = (if options.file is some(file) { load(file) } else { invent(seed) }) catch e {
+  (secret, origin) = choose_machine(options.file, seed) catch e {
     return match e {
       Mistake(mistake) => refuse(mistake.message())
       io.Error(error) => refuse("{error}")
     }
   }
 
-  origin = if options.file is none { "an invented" } else { "a described" }
-  var exit_code: u8 = 0
-  with Stopwatch = secret.machine {
+  // This seals the machine. Each mode gets its instructions' names, and can only time it.
+  exit_code = with Stopwatch = secret.machine {
     if options.practice {
-      with_seed = if options.file is none { ", with seed {seed}" } else { "" }
-      say("Practice on {origin} machine{with_seed}.")
-      exit_code = run_practice(secret.names, options.guess?.path()) catch error {
+      run_practice(origin, secret.names, seed, options.guess?.path()) catch error {
         return refuse("{error}")
       }
     } else {
-      report = study(secret.names, seed)
-      Console.print("Timing {origin} machine, with seed {seed}.\n{report.trim_end()}")
+      Console.print(study(origin, secret.names, seed))
+      0
     }
   }
 

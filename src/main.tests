@@ -25,7 +25,7 @@ test "the printed score comes from the sealed machine, and not from the model" {
   machine = machine_with(4, [0b01, 0b11])
   programs_left = model_of(machine).experiments().size + 400
   with Stopwatch = Tiring { machine, programs_left } {
-    expect study(["add", "mul"], 1).contains("\n400 of 1000 fresh")
+    expect study(:described, ["add", "mul"], 1).contains("\n400 of 1000 fresh")
   }
 }
 

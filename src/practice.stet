@@ -7,7 +7,7 @@ import ./guess { Difference, Guess, Mismatch }
 import ./handbook { Opcode }
 import ./hint { format_hint }
 import ./instruction_names { Names, unknown_name_reason }
-import ./investigator { Model, investigate }
+import ./investigator { Model, investigate, investigate_emulator }
 import ./notation { tokens_of }
 
 // Why a line gets no answer.
@@ -127,8 +127,7 @@ fn Practice.report_model(edit self) -> Frozen<Model> {
   claim every investigate(_) returned found { identical(result, Frozen.of(found)) }
 
   if @model is some(known) { return known }
-  found = investigate(@names.count()) catch _ { panic("the emulator doesn't follow the handbook") }
-  model = Frozen.of(found)
+  model = Frozen.of(investigate_emulator(@names.count()))
   @model = model
   model
 }
