@@ -18,12 +18,7 @@
 12. Asking for a hint changes no other answer.
 
 ## Other rules
-### Machines and reports
-- Every machine starts 1 to 8 instructions a cycle, in order, on at most 8 units, all pipelined. An
-  instruction may have a choice of units.
-- Instructions start together if there's any way to give each a unit of its own. An earlier one
-  never takes a unit that a later one needs, if it has another to go to.
-- Two instructions "compete" if any unit can run both, even if each has others to go to.
+### Reports
 - Layouts that differ only in the names or order of their units are one layout, and a unit that no
   instruction can use isn't part of it.
 - A doubt is a result, so it exits with 0. It counts up to 1,000 layouts and shows up to three,
@@ -45,11 +40,8 @@
 ### Practice
 - Practice answers each line before it reads the next. A line that isn't UTF-8 is refused whole.
 - If standard input can't be read, practice stops with exit code 2, and reveals nothing.
-- A hint says what the report would. An instruction with enough units to fill a width of 3 `can run
-  on 3 or more units`, and likewise for any width below 8.
-- Instructions that share a unit with a hint's in only some of the layouts that fit get a line of
-  their own, `It may also compete with: mul`. If none is certain, the second line is `It may compete
-  with: mul`. `It competes with nothing.` is only said where that's certain.
+- If none of a hint's rivals is certain, its second line is `It may compete with: mul`. `It competes
+  with nothing.` is only said where that's certain.
 - If several shortest programs tell a guess from the machine, the one shown doesn't depend on the
   order of either description's lines, or on their names for units.
 - A guess with several missing or unknown instructions is refused with one name of each kind.

@@ -1,24 +1,33 @@
 # Timing a Sealed Processor
 
-`sealed` works out an emulated processor's hidden instruction delays, and which instructions compete
-for the same execution unit, from total cycle counts alone. It prints every experiment beside what
-it showed, then the inferred model, and then how well that predicts 1,000 fresh programs.
+`sealed` is for practicing how to work out a processor's insides from a stopwatch alone. It invents
+a processor with secret timings, or takes one that a friend has described, and emulates it. Then it
+writes tiny benchmarks, and deduces the timings from their total cycles. You can read its report, or
+take the stopwatch yourself.
 
     stet build -o tmp/sealed
-    tmp/sealed                      # invents a machine, and prints the seed that repeats the run
-    tmp/sealed --seed 7 --reveal    # ends with the true machine, to compare with
-    tmp/sealed --seed 7 --practice  # lets you work it out yourself
+    tmp/sealed                    # invents a machine, and prints the seed that repeats the run
+    tmp/sealed --seed 7 --reveal  # ends with the true machine, to compare with
 
-## A friend's machine
+## How a machine spends its cycles
+A machine starts a program's instructions in order, and its *width* is the most that it can start in
+one cycle. An instruction first waits for the results that it reads. Then it takes an execution
+*unit* for one cycle, and its own result is ready after its *delay*. A program's time is a fixed
+*start-up* cost, plus the cycles until every result is ready.
+
+Each instruction can run on one or more of the units, and which ones is the machine's *layout*.
+Instructions start together if there's any way to give each a unit of its own. Two of them *compete*
+if some unit can run both, even if each has others to go to.
+
+## Describing a machine
 
     cat > tmp/friend.txt <<'END'
-    width 3       # instructions that can start in one cycle: 1 to 8
-    startup 5     # cycles added to every program; optional
+    width 4       # from 1 to 8
+    startup 5     # optional
     add  1  a b   # a name, a delay, and the names of the units that can run it
     mul  4  b c
     div  20 a
     END
-    tmp/sealed tmp/friend.txt
 
 **Every word after the delay is taken as a unit,** up to a `#`. So `mul 4 ticks b` has two units,
 one of them named `ticks`. The exceptions are `cycle` and `cycles`, in any mix of capitals. They
@@ -26,7 +35,73 @@ can't name a unit, and a description or a guess that tries is refused. An instru
 either name.
 
 A machine has at most 8 units, and a delay or a start-up is at most 1,000,000,000 cycles. A bad
-description is refused with the reason, and exit code 2. The report on this one includes:
+description is refused with the reason, and exit code 2.
+
+## Reading a report
+
+    tmp/sealed tmp/friend.txt --seed 1
+
+These are the report's tables, in order. *Calibration* times an empty program, and then nops, which
+need no unit. Here 840 nops take 210 cycles after the start-up, so four start in each cycle.
+
+      program   cycles  so
+      empty          5  starting up takes 5
+      840 nops     215  the width is 4
+
+In *Chains*, each of n copies of an instruction waits for the one before. Ten of `mul` take
+5 + 10 * 4 cycles, so its delay is 4.
+
+           n=1  n=10  n=100  delay
+      add    6    15    105      1
+      mul    9    45    405      4
+      div   25   205   2005     20
+
+In *Bursts*, 840 copies wait only for units. Those of `add` take about half as many cycles, so it
+has two.
+
+           cycles  units
+      add     425  2
+      mul     428  2
+      div     864  1
+
+*Mixes* repeat a few instructions 100 times, and lose cycles if those can't each have a unit. In M2,
+three instructions fit and four don't. So `add` and `mul`, which have two units each, have only
+three between them.
+
+          mix              cycles  lost  so
+      M1  add add div         174    50  add and div share 1 unit
+      M2  add mul mul         108     0
+          add add mul mul     142    34  add and mul share 1 unit
+      M3  mul mul div         124     0  mul and div share no unit
+
+The *Inferred model* comes from a search for every layout that fits those counts. It numbers the
+units, since no stopwatch shows their names, so u0 is the friend's `b`.
+
+    SETTLED: only one layout of up to 8 units fits all the measurements.
+
+           delay  units
+      add      1  u0 u1
+      mul      4  u0 u2
+      div     20  u1
+
+*Who competes* has `X` for two instructions that do, `.` for two that don't, and `?` for a doubt.
+
+           add  mul  div  evidence
+      add       X    X    M1 M2
+      mul  X         .    M2 M3
+      div  X    .         M1 M3
+
+Last, *Predictions* scores the model on programs that played no part in finding it.
+
+    1000 of 1000 fresh random programs were predicted exactly.
+
+A narrow machine can leave a doubt. One that starts only three instructions a cycle can't show
+whether `add` and `mul` have a fourth unit between them, so the report picks neither layout.
+
+    sed 's/width 4/width 3/' tmp/friend.txt > tmp/narrow.txt
+    tmp/sealed tmp/narrow.txt --seed 1
+
+Its inferred model says:
 
     IN DOUBT: 2 layouts fit all the measurements, so none is picked.
     The machine is too narrow for any program to tell them apart. Here they are.
@@ -36,31 +111,30 @@ description is refused with the reason, and exit code 2. The report on this one 
       mul      4  u0 u2     u2 u3
       div     20  u1        u0
 
-A machine that starts three instructions a cycle can't show whether it has a fourth unit. With
-`width 4`, the layout is settled.
-
 ## Practice
-With `--practice` there's no report. You time your own programs, and write what you think in a
-description, which `guess` reads afresh each time. Here the typed lines are marked with `>`, though
-there's no prompt, and tmp/mine.txt begins as tmp/friend.txt with just one unit for `mul`.
+With `--practice` there's no report. You time your own programs, ask for hints, and write what you
+think in a description, which `guess` reads afresh each time. This guess gives `mul` only one unit.
+The lines after `<<'END'` are what you would type, and there's no prompt.
 
-    tmp/sealed tmp/friend.txt --practice --guess tmp/mine.txt
-      Practice on a described machine.
-      Instructions: add mul div
-    > time
-      5 cycles
-    > time 10 * mul r1 r1 r1   # each waits for the one before
-      45 cycles
-    > hint div
-      div has a delay of 20, and can run on 1 unit.
-      It competes with: add
-    > guess
-      Wrong. Try: time mul; mul
-      Your guess takes 10, and the machine takes 9.
-    > guess                    # after changing that line to `mul 4 b c`
-      Fits, as one of 2 layouts that no program tells apart.
+    sed 's/4  b c/4  b/' tmp/friend.txt > tmp/mine.txt
+    tmp/sealed tmp/friend.txt --practice --guess tmp/mine.txt <<'END'
+    time 10 * mul r1 r1 r1   # each waits for the one before
+    hint div
+    guess
+    END
 
-A program is empty, or is steps with `;` between them. It has at most 1,000,000 instructions.
+It answers:
+
+    Practice on a described machine.
+    Instructions: add mul div
+    45 cycles
+    div has a delay of 20, and can run on 1 unit.
+    It competes with: add
+    Wrong. Try: time mul; mul
+    Your guess takes 10, and the machine takes 9.
+
+`time PROGRAM` prints a program's cycles. A program is empty, or is steps with `;` between them, and
+has at most 1,000,000 instructions.
 
 | Step | Meaning |
 |-|-|
@@ -70,41 +144,26 @@ A program is empty, or is steps with `;` between them. It has at most 1,000,000 
 | `10 * STEP` | the step, repeated |
 | `(add; 2 * mul)` | several steps as one |
 
-A guess has just the machine's instructions, in any order. A wrong one gets a shortest program that
-shows it. One that fits gets `Right. No other layout fits.` only if the report would be settled.
+`guess` needs a description with just the machine's instructions, in any order. A wrong one gets a
+shortest program that shows it. One that fits gets `Right. No other layout fits.` if the report
+would be settled, and otherwise is told how many layouts fit.
 
-`hint NAME` tells you about one instruction, as far as any program could show it. A narrow machine
-can leave a doubt. At this one's width of 3, a hint says `3 or more units` for three or more, and
-can't tell whether `add` and `mul` share one:
-
-    > hint add
-      add has a delay of 1, and can run on 2 units.
-      It competes with: div
-      It may also compete with: mul
+`hint NAME` says what the report would about one instruction, doubts included. On tmp/narrow.txt,
+`hint add` ends with `It may also compete with: mul`. At that width, an instruction with three or
+more units is said to have `3 or more`, and likewise at any width below 8.
 
 A bad line is refused on standard error, and practice goes on, but then exits with 2. `--reveal`
-prints the true machine at the end of input.
+prints the true machine at the end of input. If you name no description, you practice on an
+invented machine.
 
-## How it works
-src/handbook.stet has the rules that all the machines follow. The investigator knows those, and how
-many instructions there are.
-
-1. An empty program and a run of nops give the start-up cost and the width.
-2. *Chains* of dependent instructions give the delays (src/delays.stet).
-3. *Bursts* and *mixes* of independent ones count the units that an instruction, a pair or a larger
-   group can use. Earlier results choose the later mixes (src/survey.stet).
-4. An exhaustive search finds the layouts that fit those counts (src/search.stet).
-
-The score needn't try every instruction. Each fresh program draws 2 to 8 of them at random, so with
-about 700 instructions or more, some are likely to be in none.
-
+## Time and memory
 An invented machine takes a few milliseconds. One with an instruction for each of the 255 possible
 sets of units takes 10 to 20 seconds and 300 MB. In practice, only a hint or a guess that fits waits
-for that, and only the first. Whether a guess is wrong is found with the stopwatch too
-(src/guess.stet).
+for that work, and only the first of those.
 
-There's no limit on the number of instructions, but a report's size and memory grow with its square:
-5,000 instructions took 2 GB.
+There's no limit on the number of instructions, but **a report's size and memory grow with its
+square,** and 5,000 instructions took 2 GB. Each fresh program draws just 2 to 8 instructions, so
+with about 700 or more, the score is likely to leave some untried.
 
 A hard puzzle of 60 to 80 instructions, such as test/hard.py builds, usually takes under half a
 second. The slowest kind that's known has width 6, and 13 or 14 different sets of four units, of
@@ -112,80 +171,35 @@ which hardly any two share more than two. It takes about 2 seconds with 70 instr
 stays slow if many instructions repeat those sets.** With each line repeated under other names, one
 took 4 seconds for 280 instructions, 25 seconds for 980, and 2 minutes for 1,960.
 
-## What's proved, and what's tested
-**Enforced by the compiler:** the investigator is given one number, the count of instructions, and
-can reach nothing but a stopwatch that returns total cycles. Practice's answers come from the
-instructions' names, your input, a file and that same stopwatch. That the file is your guess, and
-not your friend's description, is only tested. Neither these nor the scoring can call the code that
-invents a machine from the seed.
+## What's proved, and what's only tested
+The compiler enforces that the investigator has only the number of instructions and the stopwatch,
+and that practice's answers come from the instructions' names, your input, one file and that
+stopwatch. Neither can remake a machine from the seed. That the file is your guess is only tested.
 
-**Proved,** for runs that finish. Two gaps are shared. What's proved of layouts, of who competes and
-of hints starts from the *unit counts*: how many units each instruction or group was measured to
-have. Reading those off the cycles is only tested. So is printing the results, except where the
-wording is named below.
-- *Experiments.* Each one times just the program that it records, and keeps the stopwatch's reading.
-- *Delays.* An instruction's chains hold only that instruction, each copy reading the result of the
-  one before. The emulator takes one delay for each copy, plus the start-up, and the stopwatch
-  returns that time unchanged. If a delay explains all the chains, that delay is found.
-- *Settled.* A layout is settled only if no other agrees with the unit counts, apart from renaming
-  its units. This holds for any number of instructions.
-- *Doubts.* A doubt's count misses no layout that agrees with the unit counts, and counting only
-  stops once more than 1,000 are found. That the layouts counted all fit, and are all different, is
-  only tested.
-- *Who competes.* If the search finds that two instructions compete, or that they don't, then every
-  layout agrees that fits the unit counts and gives the two the numbers of units that were tried.
-  The table as a whole is only tested. It tries "3 or more" units as just 3, needs no search for two
-  that were measured to have the same units, and reuses an answer for instructions that no mix tells
-  apart. That each `?` is a real doubt is only tested too.
-- *The score.* The model is finished before the 1,000 programs are timed, and none is dropped. Each
-  program's reading is compared with the time on every layout that's shown, using the stated delays,
-  and the worst miss is its error. Adding up the score is only tested, and so is that the readings
-  still come from the sealed machine.
-- *Descriptions.* No text can crash the parser, and it never takes `cycle` or `cycles`, in any
-  capitals, as a unit. That it refuses the line, and doesn't just skip the word, is only tested.
-- *Your programs.* No text can crash their parser, and none that it accepts has over 1,000,000
-  instructions. `time` times just what was parsed, once, and its answer states the stopwatch's
-  reading. That it's parsed as written is only tested.
-- *Your guesses.* One that parses is refused just if its instructions aren't the machine's, and
-  otherwise keeps its width, start-up, delays and units. It's called wrong just if a program that
-  was tried takes different times on it and on the machine, and the two times found are real. That
-  enough programs are tried to catch every wrong guess is only tested, and so is the choice between
-  `Right` and `Fits`.
-- *Hints.* That a whole hint is true is only tested, but three of its parts are proved:
-  - Its wording of a unit count, such as `2` or `3 or more`, is true, and is exact unless the units
-    fill a width below 8.
-  - Its lists of certain and possible rivals are picked from the table of who competes, in order,
-    with none added or left out.
-  - It says `It competes with nothing` just if both lists are empty.
-- *Waiting in practice.* No investigation starts until a guess has passed, or a hint's name is
-  accepted. A hint keeps the model that was found, and changes nothing else. Once there's a model,
-  hints time nothing.
+The proofs cover runs that finish. Those about layouts, who competes and hints start from the
+measured counts of units. Reading those counts, the width and the start-up off the cycles is only
+tested. It's also only tested that a run finishes, that the emulator agrees with a plain one, and
+that results are printed faithfully, except where the table names their wording.
 
-**Checked on every investigation,** with a proof that it gives no model if a check fails:
-- Each delay agrees exactly with every chain that was timed for it.
-- Each layout that's shown reproduces the cycles of every experiment in the model.
+| Rule | Proved | Only tested |
+|-|-|-|
+| Delays are exact. | Each delay is checked against every chain timed for it, and isn't stated if one disagrees. If a delay explains them all, it's found. | |
+| A layout that's shown fits. | Each one is checked against all of the model's experiments, and there's no model if one disagrees. | The check passes, and the model keeps every reading. |
+| No layout is picked in a doubt. | One is settled only if no other fits the counts. A doubt's count, up to 1,000, misses none. | Those counted all fit and differ, and no further mix could settle the doubt. |
+| `X` and `.` are certain. | A search's answer for a pair holds in every layout that fits and gives the two the numbers of units that were tried. | The whole table is right, though it skips and shares searches, and each `?` is a real doubt. |
+| The score is honest. | The model is finished first, and each of the 1,000 readings is compared with every layout shown. | The programs are fresh, the readings are the sealed machine's, and the score is added up correctly. |
+| A description is read as written. | No text crashes the parser, and `cycle` and `cycles` never become units. | It's read as written, or refused with the reason. |
+| Your program is timed as written. | No text crashes the parser or gets past the limit. The answer is the stopwatch's reading for what was parsed. | It's parsed as written. |
+| A guess is judged fairly. | A parsed guess is kept as written, and refused just if its instructions aren't the machine's. It's called wrong just if a program that was tried takes two different times, and those are real. | Every wrong guess is caught, by a shortest program. `Right` and `Fits` agree with the report. |
+| A hint is true. | A count is worded truly, as in `2` or `3 or more`. Picking certain and possible rivals from the table adds and drops none, and it says `nothing` just if there are none. | The whole hint is true, and leaves in doubt only what no program can show. |
+| A hint changes no other answer. | It keeps the model that was found, and changes nothing else. | Each line gets the answer that it would get alone. |
+| Practice shows only what cycles can. | | Machines that no program tells apart answer alike. |
 
-**Only tested,** besides what's named above:
-- A run finishes, and those two checks pass. For 55 hard puzzles, it finishes within 20 seconds.
-- The emulator agrees with a plain one that goes a cycle at a time.
-- The true start-up, width and unit counts are found, and the model keeps every reading.
-- The verdict, the number of layouts and the table of who competes are right, and no further mix
-  could settle a doubt. For three and four instructions, they're compared with trying every layout.
-  For 200 invented machines, and 240 others of five to ten instructions, they're compared with a
-  second search (src/reference.tests). For 30, the test is only that a settled layout and the table
-  are true of the real machine.
-- The fresh programs differ from each other and from the experiments, don't depend on the model, and
-  expose a slightly wrong one.
-- A description is read as written, and the report prints the model faithfully. `--reveal` numbers
-  the units as the model does.
-- A guess that passes can't be told from the machine by any program, and a wrong one's program is a
-  shortest. For 150 pairs of small machines, that's compared with trying every program of up to five
-  instructions, drawn from 13 that may wait for each other. For 6,000 pairs of up to ten
-  instructions, and all layouts of two, it's compared with counting every group's units.
-- A guess that fits gets the report's verdict and count.
-- A hint is true of the machine, and only leaves in doubt what no program can show. For 100 invented
-  machines and 160 others, every instruction's hint is compared with the machine itself and with the
-  second search.
-- A hint changes no other answer: in mixed sessions, each line gets the answer that it would alone.
-- Machines that no program tells apart answer a guess alike, even if they list their instructions in
-  different orders. They give the same hints too, apart from that order.
+## Working on it
+Start at src/main.stet. src/handbook.stet has the rules that all machines follow,
+src/investigator.stet does the deduction, and src/practice.stet answers typed lines. NOTES.md lists
+the rules that must always hold.
+
+A module's tests are beside it, in a .tests file. Those of the whole tool are in src/end_to_end/, a
+topic to a file, and the scripts in test/ run the built program on the largest and hardest machines.
+Run `stet prove --thorough`, and then `stet test --thorough --scripts`, to check everything.
