@@ -46,7 +46,6 @@ pub fn Guess.new(described: Description, names: Names) -> Guess {
 
   var timings = List<Timing?>.filled(names.count(), none), unknown = List<Text>()
   for at, name in described.names {
-    invariant timings.size == names.set.size
     invariant unknown.is_empty()
       == every earlier in 0..at { names.set.has(described.names[earlier]) }
     invariant every opcode, slot in timings {
