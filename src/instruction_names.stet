@@ -4,8 +4,13 @@ import ./handbook { Opcode }
 // A Set keeps its order, so a name's position in it is its opcode.
 pub type Names { pub readonly set: Set<Text> }
 
-// `listed` has the name of each opcode, and they all differ, as a description's do.
-pub fn Names.new(listed: [Text]) -> Names { Names { set: Set.of(listed) } }
+// `listed` has the name of each opcode.
+pub fn Names.new(listed: [Text]) -> Names {
+  // Each name keeps its opcode, if they all differ, as a description's do.
+  claim if listed.all_distinct(name => name) { result.set.keys() == listed }
+
+  Names { set: Set.of(listed) }
+}
 
 pub fn Names.count(self) -> Size { @set.size }
 
